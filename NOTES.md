@@ -1,0 +1,14 @@
+# Notes
+
+## Open questions about the spec
+- **Should a layer be able to stay on after its button is up?** Not here. The spec says that a release undoes what its press began, so there are no toggles and no one-shot layers.
+- **Should a release stop a macro?** Not here. The spec speaks of buttons being up *and* macros having ended, so a macro outlives its button, and always runs to its end.
+- **How long should a tapped key stay down?** A tap is only known at its release, so its key goes down and up in the same millisecond. A game that polls once a frame could miss that. Stretching it would change what overlaps, so that's left to the profile, which can tap a macro.
+
+## What must always hold
+1. Once all buttons are up and the macros have ended, nothing remains pressed.
+2. Releasing a button undoes what its press began, even if the layer has changed since.
+3. A key that two sources hold stays down until both have let go.
+4. The game never sees a key go down twice, or come up when it isn't down, and time never runs backward.
+5. Presses that wait in the buffer are neither lost nor reordered.
+6. No press waits longer than the profile's longest hold time or chord time, and none is decided by something that hasn't happened yet.
