@@ -1,0 +1,49 @@
+// Timed presses and releases of buttons, as the handheld reported them.
+import ./lines { Line, Millis }
+
+pub type Button = Text
+pub type Direction = down | up
+pub data Input { at: Millis, direction: Direction, button: Button }
+
+// Each button goes down and up by turns, and starts up.
+pub type Recording {
+  pub readonly inputs: List<Input> = [],
+  pub readonly still_down: Set<Button> = Set(),
+}
+
+fn Recording.add(edit self, take input: Input, line: Line) {
+  if @inputs.last() is some(last) and input.at < last.at {
+    fail line.mistake("time goes backward, from {last.at} to {input.at}")
+  }
+
+  has_moved = match input.direction {
+    :down => @still_down.add(input.button)
+    :up => @still_down.swap_remove(input.button)
+  }
+
+  if not has_moved {
+    fail line.mistake("{input.button} is already {input.direction.name}")
+  }
+
+  @inputs.push(input)
+}
+
+fn read_direction(edit line: Line) -> Direction {
+  if line.accept("down") { return :down }
+  if line.accept("up") { return :up }
+  fail line.expected("'down' or 'up'")
+}
+
+// Reads lines such as "120 down a".
+pub fn parse(text: [u8], buttons: Set<Button>) -> Recording {
+  var recording = Recording {}
+  lines.each_line(text, (edit line) => {
+    at = line.millis()
+    direction = read_direction(edit line)
+    button = line.name("a button")
+    if not buttons.has(button) { fail line.mistake("the profile has no button '{button}'") }
+    recording.add(Input { at, direction, button }, line)
+  })
+
+  recording
+}
