@@ -29,6 +29,8 @@ pub fn each_line(input: [u8], handle: fn(edit Line) fails Mistake) {
 
 pub fn Line.is_finished(self) -> Bool { @position >= @words.size }
 
+pub fn Line.has(self, word: Str) -> Bool { @words.has(word) }
+
 pub fn Line.mistake(self, take message: Text) -> Mistake { Mistake { line: @number, message } }
 
 pub fn Line.expected(self, what: Str) -> Mistake {

@@ -1,0 +1,43 @@
+fn complaint(text: Str) -> Text {
+  _ = parse(text) catch mistake { return "{mistake.line}: {mistake.message}" }
+  "accepted"
+}
+
+// The given lines start at line 3.
+fn in_layer(text: Str) -> Text { "buttons a b c\nlayer base\n{text}" }
+
+fn binding_of_a(text: Str) -> Binding {
+  parse(in_layer(text)).layer("base").buttons.get("a") else panic("a isn't bound")
+}
+
+test "a button is bound to a key, to several or to nothing" {
+  expect binding_of_a("a = enter").action == :keys(["enter"])
+  expect binding_of_a(each("a=ctrl+c", "  a = ctrl + c  # copy")).action == :keys(["ctrl", "c"])
+  expect binding_of_a("a = none").action == :nothing
+}
+
+test "the first layer is the base" {
+  expect parse("layer one\nlayer two").base == "one"
+  expect complaint("buttons a") == "1: a profile needs a layer, such as 'layer base'"
+  expect complaint("layer one\nlayer one") == "2: there's already a layer 'one'"
+}
+
+test "a profile declares its buttons, and any keys that a keyboard lacks" {
+  expect complaint("buttons layer\nkeys mouse1\nlayer base\nlayer = mouse1") == "accepted"
+  expect complaint(in_layer("a = entre")) == "3: unknown key 'entre' (declare it with 'keys')"
+  expect complaint(in_layer("z = a")) == "3: unknown button 'z' (declare it with 'buttons')"
+  expect complaint("buttons a b a") == "1: 'a' is already a button"
+  expect complaint("keys none") == "1: 'none' is reserved, and can't be a key"
+  expect complaint("buttons") == "1: expected a button, but the line ends"
+}
+
+test "a malformed or misplaced binding is refused" {
+  expect complaint("buttons a\na = b") == "2: a binding belongs under a 'layer' line"
+  expect complaint(in_layer("a = x\na = y")) == "4: a is already bound in this layer"
+  expect complaint(in_layer("a = x+x")) == "3: 'x' is named twice"
+  expect complaint(in_layer("a = x+")) == "3: expected a key, but the line ends"
+  expect complaint(in_layer("a b = x")) == "3: expected '=', but found 'b'"
+  expect complaint(in_layer("a = x y")) == "3: expected the end of the line, but found 'y'"
+  expect complaint(in_layer("buttons d"))
+    == "3: expected a binding such as 'a = enter' (settings go first)"
+}
