@@ -13,6 +13,8 @@ pub type Outcome =
   | sent
   | absorbed(holder: Source)  // The game hears nothing, because this other source holds the key.
 
+pub fn Keyboard.new() -> Keyboard { Keyboard {} }
+
 pub fn Keyboard.apply(edit self, source: Source, direction: Direction, key: Key) -> Outcome {
   edit holders = @holders.get_or_insert(key, Set())
   if direction is :up and not holders.swap_remove(source) {
