@@ -1,0 +1,67 @@
+// Words a replay as a table, with a reason for each event.
+import unicode
+import ./gestures { Gesture }
+import ./keyboard { Source }
+import ./recording { Recording }
+import ./replay { Entry, Replay }
+import ./timeline { Step }
+
+// With `show_all`, it also lists the steps that the game doesn't hear of, in parentheses.
+pub fn render(played: Replay, presses: Recording, show_all: Bool) -> Text {
+  var rows: List<List<Text>> = [["time", "event", "reason"]]
+  for entry in played.entries {
+    if show_all or entry.is_sent() {
+      rows.push(["{entry.step.at}", event(entry), reason(played, entry)])
+    }
+  }
+
+  unicode.format_table(rows, [:right]) + "\n" + summary(played, presses)
+}
+
+fn event(entry: Entry) -> Text {
+  match entry.step.change {
+    :key(direction, key) if entry.is_sent() => "{direction.name} {key}"
+    :key(_, key) => "({key} stays down)"
+    :nothing => "(nothing)"
+  }
+}
+
+fn reason(played: Replay, entry: Entry) -> Text {
+  var text = cause(entry.step, played.gestures[entry.step.source])
+  if entry.outcome is some(:absorbed(holder)) {
+    text.add("; {source_name(played, holder)} holds it too")
+  }
+
+  text
+}
+
+fn cause(step: Step, gesture: Gesture) -> Text {
+  match step.cause {
+    :pressed => "{button_names(gesture)} pressed{place(gesture)}"
+    :released(button) => "{button} released, ending its press{place(gesture)}"
+  }
+}
+
+fn place(gesture: Gesture) -> Text {
+  if gesture.layer is some(layer) { " in {layer}" } else { ", but no open layer binds it" }
+}
+
+fn button_names(gesture: Gesture) -> Text { gesture.buttons.join("+") }
+
+fn source_name(played: Replay, source: Source) -> Text { button_names(played.gestures[source]) }
+
+fn summary(played: Replay, presses: Recording) -> Text {
+  count = played.entries.count(entry => entry.is_sent())
+  var text = "{count.with_noun("key event", "key events")}.\n"
+  if not presses.still_down.is_empty() {
+    text.add("Buttons still down: {presses.still_down.keys().sorted().join(" ")}\n")
+  }
+
+  if played.keys_down.is_empty() {
+    text.add("No key remains pressed.\n")
+  } else {
+    text.add("Keys still pressed: {played.keys_down.sorted().join(" ")}\n")
+  }
+
+  text
+}
