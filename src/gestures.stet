@@ -1,5 +1,5 @@
 // Decides what a press means.
-import ./profile { Action, Profile }
+import ./profile { Action, Profile, Stack }
 import ./recording { Button, Input }
 
 // A press whose meaning is known.
@@ -9,8 +9,8 @@ pub data Gesture {
   action: Action,
 }
 
-pub fn decide(profile: Profile, press: Input) -> Gesture {
-  binding = profile.layer(profile.base).buttons.get(press.button)
+pub fn decide(profile: Profile, stack: Stack, press: Input) -> Gesture {
+  binding = profile.binding(stack, press.button)
     else return Gesture { buttons: [press.button], layer: none, action: :nothing }
   Gesture { buttons: [press.button], layer: binding.layer, action: binding.action }
 }

@@ -6,15 +6,19 @@ import ./profile { Action, Binding, Layer, Profile }
 import ./recording { Button }
 
 // Each of these begins an action or a part of one, so it can't be the name of a key.
-const reserved_words: List<Text> = ["none"]
+const reserved_words: List<Text> = ["none", "layer"]
 
 type Section = settings | layer(name: Text)
+
+// A name that may be defined further down, so it's checked at the end.
+data Mention { name: Text, line: Int }
 
 type Parser {
   section: Section = :settings,
   buttons: Set<Button> = Set(),
   keys: Set<Key>,
   layers: Map<Text, Layer> = Map(),
+  layers_used: List<Mention> = [],
 }
 
 pub fn parse(text: [u8]) -> Profile {
@@ -38,6 +42,10 @@ fn Parser.read_line(edit self, edit line: Line) {
 }
 
 fn Parser.finish(take self) -> Profile {
+  if @layers_used.first_where(used => not @layers.has(used.name)) is some(unknown) {
+    fail Mistake { line: unknown.line, message: "there's no layer '{unknown.name}'" }
+  }
+
   base = @layers.keys().first()
     else fail Mistake { line: 1, message: "a profile needs a layer, such as 'layer base'" }
   Profile { buttons: @buttons, layers: @layers, base }
@@ -87,8 +95,14 @@ fn Parser.read_binding(edit self, edit line: Line, layer_name: Text) {
   layer.buttons[button] = binding
 }
 
-fn Parser.read_action(self, edit line: Line) -> Action {
+fn Parser.read_action(edit self, edit line: Line) -> Action {
   if line.accept("none") { return :nothing }
+  if line.accept("layer") {
+    name = line.name("the layer's name")
+    @layers_used.push(Mention { name, line: line.number })
+    return :layer(name)
+  }
+
   :keys(read_combination(edit line, "key", @keys))
 }
 

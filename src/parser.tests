@@ -41,3 +41,8 @@ test "a malformed or misplaced binding is refused" {
   expect complaint(in_layer("buttons d"))
     == "3: expected a binding such as 'a = enter' (settings go first)"
 }
+
+test "a binding can open a layer that's defined later, but not one that's missing" {
+  expect binding_of_a("a = layer nav\nlayer nav").action == :layer("nav")
+  expect complaint(in_layer("a = layer nva\nlayer nav")) == "3: there's no layer 'nva'"
+}

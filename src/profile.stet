@@ -5,6 +5,7 @@ import ./recording { Button }
 pub type Action =
   | nothing
   | keys(List<Key>)  // These go down in order, and come up in reverse.
+  | layer(Text)
 
 pub data Binding { layer: Text, action: Action }
 
@@ -18,4 +19,16 @@ pub data Profile {
 
 pub fn Profile.layer(self, name: Str) -> read Layer {
   @layers.get(name) else panic("the parser checks each layer's name")
+}
+
+// The names of the open layers, from the bottom up.
+pub type Stack = List<Text>
+
+// A button that a layer doesn't mention falls through to the layers below it.
+pub fn Profile.binding(self, stack: Stack, button: Button) -> read Binding? {
+  for name in reverse stack {
+    if @layer(name).buttons.get(button) is some(binding) { return binding }
+  }
+
+  none
 }

@@ -18,7 +18,7 @@ pub fn run(profile: Profile, recording: Recording) -> Replay {
   for step in take planned.steps {
     outcome: Outcome? = match step.change {
       :key(direction, key) => keyboard.apply(step.source, direction, key)
-      :nothing => none
+      :layers(_) | :nothing => none
     }
 
     entries.push(Entry { step, outcome })

@@ -33,3 +33,42 @@ test "a key that two buttons share stays down until both are up" {
 test "an unbound button sends nothing" {
   expect received(plain, "0 down c, 1 down l, 2 up c, 3 up l") == ""
 }
+
+const layered = """
+  layer base
+    a = enter
+    b = esc
+    c = layer nav
+    l = layer nav
+    r = layer numbers
+  layer nav
+    a = home
+    b = none
+  layer numbers
+    a = 1
+  """
+
+test "a release undoes its own press, whether a layer has opened or closed since" {
+  expect received(layered, "0 down a, 1 down l, 2 up a") == "0 down enter, 2 up enter"
+  expect received(layered, "0 down l, 1 down a, 2 up l, 3 up a") == "1 down home, 3 up home"
+}
+
+test "the layer that was opened last is on top" {
+  expect received(layered, "0 down l, 1 down r, 2 down a") == "2 down 1"
+  expect received(layered, "0 down r, 1 down l, 2 down a") == "2 down home"
+}
+
+test "a layer can close while another is open above it" {
+  expect received(layered, "0 down l, 1 down r, 2 up l, 3 down a, 4 down b")
+    == "3 down 1, 4 down esc"
+}
+
+test "a button falls through the layers that don't mention it, as far as a 'none'" {
+  expect received(layered, "0 down r, 1 down b") == "1 down esc"
+  expect received(layered, "0 down l, 1 down r, 2 down b") == ""
+}
+
+test "a layer that two buttons hold stays open until both are up" {
+  expect received(layered, "0 down l, 1 down c, 2 up l, 3 down a, 4 up a, 5 up c, 6 down a")
+    == "3 down home, 4 up home, 6 down enter"
+}

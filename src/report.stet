@@ -22,6 +22,7 @@ fn event(entry: Entry) -> Text {
   match entry.step.change {
     :key(direction, key) if entry.is_sent() => "{direction.name} {key}"
     :key(_, key) => "({key} stays down)"
+    :layers(stack) => "(layers: {stack.join(" ")})"
     :nothing => "(nothing)"
   }
 }

@@ -1,10 +1,10 @@
 // Works through the inputs in order, and lists what each source does and when.
 import ./gestures { Gesture }
 import ./keyboard { Key, Source }
-import ./profile { Action, Profile }
+import ./profile { Action, Profile, Stack }
 import ./recording { Button, Direction, Input, Recording }
 
-pub type Change = key(Direction, Key) | nothing
+pub type Change = key(Direction, Key) | layers(Stack) | nothing
 pub type Cause = pressed | released(Button)
 pub data Step { at: Int, source: Source, cause: Cause, change: Change }
 
@@ -15,6 +15,7 @@ pub data Timeline { gestures: List<Gesture>, steps: List<Step> }
 data Held { source: Source, buttons: List<Button>, action: Action }
 
 type Planner {
+  base: Text,
   now: Int = 0,
   held: List<Held> = [],
   gestures: List<Gesture> = [],
@@ -22,11 +23,11 @@ type Planner {
 }
 
 pub fn plan(profile: Profile, recording: Recording) -> Timeline {
-  var planner = Planner {}
+  var planner = Planner { base: profile.base }
   for input in recording.inputs {
     planner.now = input.at
     match input.direction {
-      :down => planner.begin(gestures.decide(profile, input))
+      :down => planner.begin(gestures.decide(profile, planner.stack(), input))
       :up => planner.release(input)
     }
   }
@@ -34,14 +35,25 @@ pub fn plan(profile: Profile, recording: Recording) -> Timeline {
   Timeline { gestures: planner.gestures, steps: planner.steps }
 }
 
+// The stack is worked out from what's held, so a layer can't be left open by mistake.
+fn Planner.stack(self) -> Stack {
+  var stack: Stack = [@base]
+  for held in @held {
+    if held.action is :layer(name) { stack.push(name) }
+  }
+
+  stack
+}
+
 fn Planner.begin(edit self, take gesture: Gesture) {
   step = Step { at: @now, source: @gestures.size, cause: :pressed, change: :nothing }
+  @held.push(Held { source: step.source, buttons: gesture.buttons, action: gesture.action })
   match gesture.action {
+    :layer(_) => @steps.push(Step { ..step, change: :layers(@stack()) })
     :nothing => @steps.push(step)
     :keys(keys) => for key in keys { @steps.push(Step { ..step, change: :key(:down, key) }) }
   }
 
-  @held.push(Held { source: step.source, buttons: gesture.buttons, action: gesture.action })
   @gestures.push(gesture)
 }
 
@@ -50,6 +62,7 @@ fn Planner.release(edit self, input: Input) {
   ended = @held.remove(position)
   step = Step { at: @now, source: ended.source, cause: :released(input.button), change: :nothing }
   match ended.action {
+    :layer(_) => @steps.push(Step { ..step, change: :layers(@stack()) })
     :nothing => {}
     :keys(keys) => for key in reverse keys { @steps.push(Step { ..step, change: :key(:up, key) }) }
   }
