@@ -11,13 +11,13 @@ fn with_tool(scene: fn()) { scenarios.run(main, autostart: false, files: files, 
 
 test "it prints what the game receives, from a file or from standard input" with scenarios {
   expected = """
-    time  event       reason
-       0  down shift  a pressed in base
-       5  down x      b pressed in base
-     120  up x        b released, ending its press in base
-     120  up shift    b released, ending its press in base
+    time  event       delay  reason
+       0  down shift      0  a pressed in base
+       5  down x          0  b pressed in base
+     120  up x            0  b released, ending its press in base
+     120  up shift        0  b released, ending its press in base
 
-    4 key events.
+    4 key events, delayed by at most 0 ms.
     Buttons still down: c
     No key remains pressed.
 
@@ -30,13 +30,13 @@ test "it prints what the game receives, from a file or from standard input" with
 
 test "--all shows the steps that send nothing" with scenarios {
   expected = """
-    time  event               reason
-       0  down shift          a pressed in base
-       5  (shift stays down)  b pressed in base; a holds it too
-       5  down x              b pressed in base
-       7  (nothing)           c pressed, but no open layer binds it
+    time  event               delay  reason
+       0  down shift              0  a pressed in base
+       5  (shift stays down)      0  b pressed in base; a holds it too
+       5  down x                  0  b pressed in base
+       7  (nothing)               0  c pressed, but no open layer binds it
 
-    2 key events.
+    2 key events, delayed by at most 0 ms.
     Buttons still down: a b c
     Keys still pressed: shift x
 

@@ -1,12 +1,14 @@
 // Reads the language of profiles, which README.md describes.
 import ./key_names
 import ./keyboard { Key }
-import ./lines { Line, Mistake }
-import ./profile { Action, Binding, Layer, Profile }
+import ./lines { Line, Millis, Mistake }
+import ./profile { Action, Binding, Hold, Interruption, Layer, Profile }
 import ./recording { Button }
 
 // Each of these begins an action or a part of one, so it can't be the name of a key.
-const reserved_words: List<Text> = ["none", "layer"]
+const reserved_words: List<Text> = ["none", "layer", "tap", "hold"]
+
+const default_hold_time = 200
 
 type Section = settings | layer(name: Text)
 
@@ -17,6 +19,7 @@ type Parser {
   section: Section = :settings,
   buttons: Set<Button> = Set(),
   keys: Set<Key>,
+  hold_time: Millis? = none,
   layers: Map<Text, Layer> = Map(),
   layers_used: List<Mention> = [],
 }
@@ -56,9 +59,16 @@ fn Parser.read_setting(edit self, edit line: Line) {
     declare(edit line, "a button", edit @buttons, reserved: [])
   } else if line.accept("keys") {
     declare(edit line, "a key", edit @keys, reserved: reserved_words)
+  } else if line.accept("hold-time") {
+    read_time(edit line, edit @hold_time)
   } else {
-    fail line.expected("'buttons', 'keys' or 'layer'")
+    fail line.expected("'buttons', 'keys', 'hold-time' or 'layer'")
   }
+}
+
+fn read_time(edit line: Line, edit setting: Millis?) {
+  if setting is not none { fail line.mistake("this time is already set") }
+  setting = line.millis()
 }
 
 // Adds the names on the rest of the line, which has to have at least one.
@@ -88,11 +98,34 @@ fn Parser.read_binding(edit self, edit line: Line, layer_name: Text) {
   }
 
   if not line.accept("=") { fail line.expected("'='") }
-  binding = Binding { layer: layer_name, action: @read_action(edit line) }
+  binding = @read_meaning(edit line, layer_name)
 
   edit layer = @layers.get(layer_name) else panic("a section's layer is added when it begins")
   if layer.buttons.has(button) { fail line.mistake("{button} is already bound in this layer") }
   layer.buttons[button] = binding
+}
+
+// Reads "ACTION", or "tap ACTION hold ACTION [after MS] [or press | or tap]".
+fn Parser.read_meaning(edit self, edit line: Line, layer: Text) -> Binding {
+  if not line.accept("tap") { return Binding { layer, action: @read_action(edit line) } }
+
+  tapped = @read_action(edit line)
+  if tapped is :layer(_) {
+    fail line.mistake("a tap ends at once, so it can't keep a layer open")
+  }
+
+  if not line.accept("hold") { fail line.expected("'hold'") }
+  held = @read_action(edit line)
+  time = if line.accept("after") { line.millis() } else { @hold_time else default_hold_time }
+  hold = Hold { action: held, time, interruption: read_interruption(edit line) }
+  Binding { layer, action: tapped, hold }
+}
+
+fn read_interruption(edit line: Line) -> Interruption {
+  if not line.accept("or") { return :ignored }
+  if line.accept("press") { return :press }
+  if line.accept("tap") { return :tap }
+  fail line.expected("'press' or 'tap'")
 }
 
 fn Parser.read_action(edit self, edit line: Line) -> Action {

@@ -46,3 +46,24 @@ test "a binding can open a layer that's defined later, but not one that's missin
   expect binding_of_a("a = layer nav\nlayer nav").action == :layer("nav")
   expect complaint(in_layer("a = layer nva\nlayer nav")) == "3: there's no layer 'nva'"
 }
+
+test "a hold has its own time, or the profile's, or 200 ms" {
+  expect binding_of_a("a = tap x hold y").hold?.time == 200
+  expect binding_of_a("a = tap x hold layer base after 90 or tap") == Binding {
+    layer: "base",
+    action: :keys(["x"]),
+    hold: Hold { action: :layer("base"), time: 90, interruption: :tap },
+  }
+
+  slow = parse("hold-time 300\n" + in_layer("a = tap x hold y"))
+  expect slow.binding(["base"], "a")?.hold?.time == 300
+}
+
+test "a malformed tap-or-hold is refused" {
+  expect complaint(in_layer("a = tap x")) == "3: expected 'hold', but the line ends"
+  expect complaint(in_layer("a = tap x hold y or z"))
+    == "3: expected 'press' or 'tap', but found 'z'"
+  expect complaint(in_layer("a = tap layer base hold y"))
+    == "3: a tap ends at once, so it can't keep a layer open"
+  expect complaint("hold-time 1\nhold-time 2") == "2: this time is already set"
+}

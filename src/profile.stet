@@ -1,5 +1,6 @@
 // What a profile says, once it has been read and checked.
 import ./keyboard { Key }
+import ./lines { Millis }
 import ./recording { Button }
 
 pub type Action =
@@ -7,7 +8,13 @@ pub type Action =
   | keys(List<Key>)  // These go down in order, and come up in reverse.
   | layer(Text)
 
-pub data Binding { layer: Text, action: Action }
+// What another button has to do to make a press into a hold before its time is up.
+pub type Interruption = ignored | press | tap
+
+pub data Hold { action: Action, time: Millis, interruption: Interruption }
+
+// If there's a `hold`, then `action` is what a tap does.
+pub data Binding { layer: Text, action: Action, hold: Hold? = none }
 
 pub data Layer { buttons: Map<Button, Binding> = Map() }
 

@@ -8,14 +8,14 @@ import ./timeline { Step }
 
 // With `show_all`, it also lists the steps that the game doesn't hear of, in parentheses.
 pub fn render(played: Replay, presses: Recording, show_all: Bool) -> Text {
-  var rows: List<List<Text>> = [["time", "event", "reason"]]
+  var rows: List<List<Text>> = [["time", "event", "delay", "reason"]]
   for entry in played.entries {
     if show_all or entry.is_sent() {
-      rows.push(["{entry.step.at}", event(entry), reason(played, entry)])
+      rows.push(["{entry.step.at}", event(entry), "{entry.step.delay}", reason(played, entry)])
     }
   }
 
-  unicode.format_table(rows, [:right]) + "\n" + summary(played, presses)
+  unicode.format_table(rows, [:right, :left, :right]) + "\n" + summary(played, presses)
 }
 
 fn event(entry: Entry) -> Text {
@@ -29,6 +29,10 @@ fn event(entry: Entry) -> Text {
 
 fn reason(played: Replay, entry: Entry) -> Text {
   var text = cause(entry.step, played.gestures[entry.step.source])
+  if entry.step.behind is some(earlier) {
+    text.add("; buffered until {source_name(played, earlier)} was decided")
+  }
+
   if entry.outcome is some(:absorbed(holder)) {
     text.add("; {source_name(played, holder)} holds it too")
   }
@@ -38,9 +42,26 @@ fn reason(played: Replay, entry: Entry) -> Text {
 
 fn cause(step: Step, gesture: Gesture) -> Text {
   match step.cause {
-    :pressed => "{button_names(gesture)} pressed{place(gesture)}"
-    :released(button) => "{button} released, ending its press{place(gesture)}"
+    :pressed => beginning(gesture)
+    :released(button) => "{button} released, ending its {noun(gesture)}{place(gesture)}"
   }
+}
+
+fn beginning(gesture: Gesture) -> Text {
+  names = button_names(gesture)
+  decision = gesture.tap_or_hold else return "{names} pressed{place(gesture)}"
+  length = decision.at - gesture.pressed_at
+  match decision.verdict {
+    :tapped => "{names} tapped for {length} ms{place(gesture)}"
+    :held_long => "{names} held for {length} ms{place(gesture)}"
+    :held_over_press(other) => "{names} held{place(gesture)}, as {other} was pressed meanwhile"
+    :held_over_tap(other) => "{names} held{place(gesture)}, as {other} was tapped meanwhile"
+  }
+}
+
+fn noun(gesture: Gesture) -> Str {
+  decision = gesture.tap_or_hold else return "press"
+  if decision.verdict is :tapped { "tap" } else { "hold" }
 }
 
 fn place(gesture: Gesture) -> Text {
@@ -53,7 +74,11 @@ fn source_name(played: Replay, source: Source) -> Text { button_names(played.ges
 
 fn summary(played: Replay, presses: Recording) -> Text {
   count = played.entries.count(entry => entry.is_sent())
-  var text = "{count.with_noun("key event", "key events")}.\n"
+  var text = count.with_noun("key event", "key events")
+  delays =
+    played.entries.filter_map(entry => if entry.is_sent() { some(entry.step.delay) } else { none })
+  if delays.max() is some(longest) { text.add(", delayed by at most {longest} ms") }
+  text.add(".\n")
   if not presses.still_down.is_empty() {
     text.add("Buttons still down: {presses.still_down.keys().sorted().join(" ")}\n")
   }

@@ -1,12 +1,21 @@
 // Works through the inputs in order, and lists what each source does and when.
 import ./gestures { Gesture }
 import ./keyboard { Key, Source }
+import ./lines { Millis }
 import ./profile { Action, Profile, Stack }
 import ./recording { Button, Direction, Input, Recording }
 
 pub type Change = key(Direction, Key) | layers(Stack) | nothing
 pub type Cause = pressed | released(Button)
-pub data Step { at: Int, source: Source, cause: Cause, change: Change }
+
+pub data Step {
+  at: Int,
+  delay: Int,       // How long after its input this happens.
+  behind: Source?,  // The earlier press that kept its input in the buffer, if one did.
+  source: Source,
+  cause: Cause,
+  change: Change = :nothing,
+}
 
 // A step's source is a position in `gestures`.
 pub data Timeline { gestures: List<Gesture>, steps: List<Step> }
@@ -16,7 +25,9 @@ data Held { source: Source, buttons: List<Button>, action: Action }
 
 type Planner {
   base: Text,
+  // The buffer has been handled up to this time. It's ahead of any input that had to wait.
   now: Int = 0,
+  last_decided: Source? = none,  // The last press whose decision moved `now`.
   held: List<Held> = [],
   gestures: List<Gesture> = [],
   steps: List<Step> = [],
@@ -24,10 +35,12 @@ type Planner {
 
 pub fn plan(profile: Profile, recording: Recording) -> Timeline {
   var planner = Planner { base: profile.base }
-  for input in recording.inputs {
-    planner.now = input.at
+  for index, input in recording.inputs {
     match input.direction {
-      :down => planner.begin(gestures.decide(profile, planner.stack(), input))
+      :down => {
+        later = recording.inputs[index + 1..]
+        planner.begin(gestures.decide(profile, planner.stack(), input, later))
+      }
       :up => planner.release(input)
     }
   }
@@ -45,8 +58,25 @@ fn Planner.stack(self) -> Stack {
   stack
 }
 
+// An input takes effect once it's ready and those before it have. Returns a step for that moment.
+fn Planner.advance(
+  edit self,
+  source: Source,
+  cause: Cause,
+  input_at: Millis,
+  ready_at: Int,
+) -> Step {
+  behind = if ready_at < @now { @last_decided } else { none }
+  if ready_at > @now {
+    @now = ready_at
+    @last_decided = source
+  }
+
+  Step { at: @now, delay: @now - input_at, behind, source, cause }
+}
+
 fn Planner.begin(edit self, take gesture: Gesture) {
-  step = Step { at: @now, source: @gestures.size, cause: :pressed, change: :nothing }
+  step = @advance(@gestures.size, :pressed, gesture.pressed_at, ready_at: gesture.decided_at())
   @held.push(Held { source: step.source, buttons: gesture.buttons, action: gesture.action })
   match gesture.action {
     :layer(_) => @steps.push(Step { ..step, change: :layers(@stack()) })
@@ -60,7 +90,7 @@ fn Planner.begin(edit self, take gesture: Gesture) {
 fn Planner.release(edit self, input: Input) {
   position = @held.find_where(held => held.buttons.has(input.button)) else return
   ended = @held.remove(position)
-  step = Step { at: @now, source: ended.source, cause: :released(input.button), change: :nothing }
+  step = @advance(ended.source, :released(input.button), input.at, ready_at: input.at)
   match ended.action {
     :layer(_) => @steps.push(Step { ..step, change: :layers(@stack()) })
     :nothing => {}

@@ -1,0 +1,40 @@
+// Decides whether a press is a tap or a hold.
+import ./profile { Interruption }
+import ./recording { Button, Input }
+
+pub type Verdict =
+  | tapped
+  | held_long
+  | held_over_press(Button)  // This other button went down meanwhile.
+  | held_over_tap(Button)    // This other button went down and came up meanwhile.
+
+// `at` is when the verdict can first be known.
+pub data Decision { verdict: Verdict, at: Int }
+
+// `later` has the inputs that follow the press of `buttons`.
+pub fn decide(
+  buttons: [Button],
+  later: [Input],
+  deadline: Int,
+  interruption: Interruption,
+) -> Decision {
+  var pressed_since = Set<Button>()
+  for input in later {
+    if input.at >= deadline { break }
+    match input.direction {
+      :down if interruption is :press => return Decision {
+        verdict: :held_over_press(input.button),
+        at: input.at,
+      }
+      :down => pressed_since.add(input.button)
+      :up if buttons.has(input.button) => return Decision { verdict: :tapped, at: input.at }
+      :up if interruption is :tap and pressed_since.has(input.button) => return Decision {
+        verdict: :held_over_tap(input.button),
+        at: input.at,
+      }
+      :up => {}
+    }
+  }
+
+  Decision { verdict: :held_long, at: deadline }
+}
