@@ -1,34 +1,60 @@
-// Decides what a press means.
+// Decides what a press means: first whether it begins a chord, and then whether it's a tap.
 //
 // A handheld would keep the inputs in a buffer until it knew. A replay has them all, so it reads
 // ahead instead, and notes when the answer would have been known.
+import ./chords
 import ./lines { Millis }
-import ./profile { Action, Profile, Stack }
+import ./profile { Action, Binding, Profile, Stack }
 import ./recording { Button, Input }
-import ./tap_hold { Decision }
+import ./tap_hold
 
-// A press whose meaning is known.
+// A press or a chord whose meaning is known.
 pub data Gesture {
   buttons: List<Button>,
   pressed_at: Millis,
+  chord_decided_at: Int,
   layer: Text? = none,  // Where its binding was found, if it has one.
   action: Action = :nothing,
-  tap_or_hold: Decision? = none,
+  tap_or_hold: tap_hold.Decision? = none,
 }
 
-pub fn Gesture.decided_at(self) -> Int { @tap_or_hold?.at else @pressed_at }
+pub fn Gesture.decided_at(self) -> Int {
+  decision = @tap_or_hold else return @chord_decided_at
+  max(@chord_decided_at, decision.at)
+}
 
-// `later` has the inputs that follow `press`.
-pub fn decide(profile: Profile, stack: Stack, press: Input, later: [Input]) -> Gesture {
-  var gesture = Gesture { buttons: [press.button], pressed_at: press.at }
-  binding = profile.binding(stack, press.button) else return gesture
-  gesture.layer = binding.layer
-  gesture.action = binding.action
-  if binding.hold is some(hold) {
-    decision = tap_hold.decide(gesture.buttons, later, press.at + hold.time, hold.interruption)
-    if decision.verdict is not :tapped { gesture.action = hold.action }
-    gesture.tap_or_hold = decision
+// `down` has the buttons that went down before `press`, and `later` the inputs that follow it.
+pub fn decide(
+  profile: Profile,
+  stack: Stack,
+  down: Set<Button>,
+  press: Input,
+  later: [Input],
+) -> Gesture {
+  possible = chords.candidates(profile, stack, press.button, down)
+  chord = chords.decide(possible, press, later, press.at + profile.chord_time)
+  var gesture = Gesture {
+    buttons: [press.button],
+    pressed_at: press.at,
+    chord_decided_at: chord.at,
+  }
+
+  if chord.found is some(found) {
+    gesture.buttons = found.buttons
+    gesture.bind(found.binding, later[found.used..])
+  } else if profile.binding(stack, press.button) is some(binding) {
+    gesture.bind(binding, later)
   }
 
   gesture
+}
+
+fn Gesture.bind(edit self, binding: Binding, later: [Input]) {
+  @layer = binding.layer
+  @action = binding.action
+  if binding.hold is some(hold) {
+    decision = tap_hold.decide(@buttons, later, @pressed_at + hold.time, hold.interruption)
+    if decision.verdict is not :tapped { @action = hold.action }
+    @tap_or_hold = decision
+  }
 }

@@ -9,6 +9,7 @@ import ./recording { Button }
 const reserved_words: List<Text> = ["none", "layer", "tap", "hold"]
 
 const default_hold_time = 200
+const default_chord_time = 50
 
 type Section = settings | layer(name: Text)
 
@@ -20,6 +21,7 @@ type Parser {
   buttons: Set<Button> = Set(),
   keys: Set<Key>,
   hold_time: Millis? = none,
+  chord_time: Millis? = none,
   layers: Map<Text, Layer> = Map(),
   layers_used: List<Mention> = [],
 }
@@ -51,7 +53,12 @@ fn Parser.finish(take self) -> Profile {
 
   base = @layers.keys().first()
     else fail Mistake { line: 1, message: "a profile needs a layer, such as 'layer base'" }
-  Profile { buttons: @buttons, layers: @layers, base }
+  Profile {
+    buttons: @buttons,
+    layers: @layers,
+    base,
+    chord_time: @chord_time else default_chord_time,
+  }
 }
 
 fn Parser.read_setting(edit self, edit line: Line) {
@@ -61,8 +68,10 @@ fn Parser.read_setting(edit self, edit line: Line) {
     declare(edit line, "a key", edit @keys, reserved: reserved_words)
   } else if line.accept("hold-time") {
     read_time(edit line, edit @hold_time)
+  } else if line.accept("chord-time") {
+    read_time(edit line, edit @chord_time)
   } else {
-    fail line.expected("'buttons', 'keys', 'hold-time' or 'layer'")
+    fail line.expected("'buttons', 'keys', 'hold-time', 'chord-time' or 'layer'")
   }
 }
 
@@ -92,17 +101,20 @@ fn Parser.begin_layer(edit self, edit line: Line) {
 }
 
 fn Parser.read_binding(edit self, edit line: Line, layer_name: Text) {
-  button = line.name("a button")
-  if not @buttons.has(button) {
-    fail line.mistake("unknown button '{button}' (declare it with 'buttons')")
-  }
-
+  buttons = read_combination(edit line, "button", @buttons)
   if not line.accept("=") { fail line.expected("'='") }
   binding = @read_meaning(edit line, layer_name)
 
   edit layer = @layers.get(layer_name) else panic("a section's layer is added when it begins")
-  if layer.buttons.has(button) { fail line.mistake("{button} is already bound in this layer") }
-  layer.buttons[button] = binding
+  earlier = if buttons is [button] {
+    layer.buttons.put(button, binding)
+  } else {
+    layer.chords.put(buttons.sorted(), binding)
+  }
+
+  if earlier is not none {
+    fail line.mistake("{buttons.join("+")} is already bound in this layer")
+  }
 }
 
 // Reads "ACTION", or "tap ACTION hold ACTION [after MS] [or press | or tap]".

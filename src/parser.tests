@@ -67,3 +67,9 @@ test "a malformed tap-or-hold is refused" {
     == "3: a tap ends at once, so it can't keep a layer open"
   expect complaint("hold-time 1\nhold-time 2") == "2: this time is already set"
 }
+
+test "a chord is a set of different buttons" {
+  expect parse(in_layer("b+a = x")).layer("base").chords.keys() == [["a", "b"]]
+  expect complaint(in_layer("a+b = x\nb+a = y")) == "4: b+a is already bound in this layer"
+  expect complaint(in_layer("a+a = x")) == "3: 'a' is named twice"
+}

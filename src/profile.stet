@@ -16,12 +16,16 @@ pub data Hold { action: Action, time: Millis, interruption: Interruption }
 // If there's a `hold`, then `action` is what a tap does.
 pub data Binding { layer: Text, action: Action, hold: Hold? = none }
 
-pub data Layer { buttons: Map<Button, Binding> = Map() }
+pub data Layer {
+  buttons: Map<Button, Binding> = Map(),
+  chords: Map<List<Button>, Binding> = Map(),  // A chord's buttons are sorted.
+}
 
 pub data Profile {
   buttons: Set<Button>,
   layers: Map<Text, Layer>,
   base: Text,  // This layer is always open, at the bottom of the stack.
+  chord_time: Millis,
 }
 
 pub fn Profile.layer(self, name: Str) -> read Layer {
@@ -32,7 +36,7 @@ pub fn Profile.layer(self, name: Str) -> read Layer {
 pub type Stack = List<Text>
 
 // A button that a layer doesn't mention falls through to the layers below it.
-pub fn Profile.binding(self, stack: Stack, button: Button) -> read Binding? {
+pub fn Profile.binding(self, stack: [Text], button: Button) -> read Binding? {
   for name in reverse stack {
     if @layer(name).buttons.get(button) is some(binding) { return binding }
   }

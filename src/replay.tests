@@ -122,3 +122,62 @@ test "'or tap' holds for a whole tap inside it, but not for a roll" {
   expect received(dual("or tap"), "0 down a, 10 down l, 20 up a, 30 up l")
     == "0 down x, 30 down esc, 30 up x, 30 up esc"
 }
+
+const chorded = """
+  chord-time 40
+  layer base
+    a = 1
+    b = 2
+    c = 3
+    l = layer nav
+    r = 4
+    a+b = tab
+    a+b+c = esc
+    c+r = tap enter hold shift or press
+  layer nav
+    b = home
+    c+r = end
+  """
+
+test "a chord's buttons go down in any order, within the chord time" {
+  expect received(chorded, each("0 down a, 39 down b", "0 down b, 39 down a")) == "40 down tab"
+  expect received(chorded, "0 down a, 40 down b") == "40 down 1, 40 down 2"
+}
+
+test "a chord fires at once if no longer one is possible" {
+  expect received(chorded, "0 down c, 5 down a, 9 down b") == "9 down esc"
+}
+
+test "the first release ends a chord, and its other buttons stay silent" {
+  expect received(chorded, "0 down a, 5 down b, 60 up b, 70 down b, 80 up a, 90 up b")
+    == "40 down tab, 60 up tab, 70 down 2, 90 up 2"
+}
+
+test "a release or an outside press ends the wait" {
+  expect received(chorded, "0 down a, 5 up a") == "5 down 1, 5 up 1"
+  expect received(chorded, "0 down a, 5 down b, 9 down r") == "9 down tab, 49 down 4"
+}
+
+test "presses that made no chord can begin another" {
+  expect received(chorded, "0 down a, 5 down c, 9 down r, 20 up c")
+    == "9 down 1, 20 down enter, 20 up enter"
+}
+
+test "an outside release doesn't break a chord" {
+  expect received(chorded, "0 down r, 100 down a, 105 up r, 110 down b")
+    == "40 down 4, 140 down tab, 140 up 4"
+}
+
+test "a button that was down when a chord began can't join it by being pressed again" {
+  expect received(chorded, "0 down b, 100 down a, 105 up b, 110 down b, 200 up a, 210 up b")
+    == "40 down 2, 100 down 1, 105 up 2, 110 down 2, 200 up 1, 210 up 2"
+}
+
+test "a chord can be held, and its own buttons don't interrupt it" {
+  expect received(chorded, "0 down c, 5 down r") == "200 down shift"
+}
+
+test "a higher layer replaces a chord, or hides it by binding one of its buttons" {
+  expect received(chorded, "0 down l, 1 down c, 2 down r") == "2 down end"
+  expect received(chorded, "0 down l, 1 down a, 2 down b") == "1 down 1, 2 down home"
+}

@@ -42,7 +42,9 @@ fn reason(played: Replay, entry: Entry) -> Text {
 
 fn cause(step: Step, gesture: Gesture) -> Text {
   match step.cause {
-    :pressed => beginning(gesture)
+    :pressed => beginning(gesture) + chord_wait(gesture)
+    :released(button) if gesture.buttons.size > 1 =>
+      "{button} released, ending the {noun(gesture)} of {button_names(gesture)}{place(gesture)}"
     :released(button) => "{button} released, ending its {noun(gesture)}{place(gesture)}"
   }
 }
@@ -57,6 +59,12 @@ fn beginning(gesture: Gesture) -> Text {
     :held_over_press(other) => "{names} held{place(gesture)}, as {other} was pressed meanwhile"
     :held_over_tap(other) => "{names} held{place(gesture)}, as {other} was tapped meanwhile"
   }
+}
+
+// The wait for a chord is only mentioned if it outlasted the wait for a tap or a hold.
+fn chord_wait(gesture: Gesture) -> Text {
+  if gesture.chord_decided_at <= (gesture.tap_or_hold?.at else gesture.pressed_at) { return "" }
+  "; waited {gesture.chord_decided_at - gesture.pressed_at} ms for a chord"
 }
 
 fn noun(gesture: Gesture) -> Str {

@@ -37,3 +37,12 @@ test "a hold says what decided it" {
     "12 (layers: base) 0 l released, ending its hold in base",
   ]
 }
+
+test "a chord names its buttons, and a press says when it waited for one" {
+  chorded = "layer base\na = x\na+b = tab"
+  expect rows(chorded, "0 down a") == ["50 down x 50 a pressed in base; waited 50 ms for a chord"]
+  expect rows(chorded, "0 down b, 8 down a, 90 up a, 95 up b") == [
+    "8 down tab 8 b+a pressed in base; waited 8 ms for a chord",
+    "90 up tab 0 a released, ending the press of b+a in base",
+  ]
+}

@@ -28,6 +28,7 @@ type Planner {
   // The buffer has been handled up to this time. It's ahead of any input that had to wait.
   now: Int = 0,
   last_decided: Source? = none,  // The last press whose decision moved `now`.
+  down: Set<Button> = Set(),
   held: List<Held> = [],
   gestures: List<Gesture> = [],
   steps: List<Step> = [],
@@ -37,9 +38,10 @@ pub fn plan(profile: Profile, recording: Recording) -> Timeline {
   var planner = Planner { base: profile.base }
   for index, input in recording.inputs {
     match input.direction {
+      :down if planner.down.has(input.button) => {}  // It has already joined a chord.
       :down => {
         later = recording.inputs[index + 1..]
-        planner.begin(gestures.decide(profile, planner.stack(), input, later))
+        planner.begin(gestures.decide(profile, planner.stack(), planner.down, input, later))
       }
       :up => planner.release(input)
     }
@@ -77,6 +79,7 @@ fn Planner.advance(
 
 fn Planner.begin(edit self, take gesture: Gesture) {
   step = @advance(@gestures.size, :pressed, gesture.pressed_at, ready_at: gesture.decided_at())
+  @down.extend(gesture.buttons)
   @held.push(Held { source: step.source, buttons: gesture.buttons, action: gesture.action })
   match gesture.action {
     :layer(_) => @steps.push(Step { ..step, change: :layers(@stack()) })
@@ -87,7 +90,9 @@ fn Planner.begin(edit self, take gesture: Gesture) {
   @gestures.push(gesture)
 }
 
+// A chord ends with the first of its buttons to come up, so the others find nothing to undo.
 fn Planner.release(edit self, input: Input) {
+  @down.swap_remove(input.button)
   position = @held.find_where(held => held.buttons.has(input.button)) else return
   ended = @held.remove(position)
   step = @advance(ended.source, :released(input.button), input.at, ready_at: input.at)

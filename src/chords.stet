@@ -1,0 +1,65 @@
+// Decides whether a press begins a chord.
+import ./profile { Binding, Profile, Stack }
+import ./recording { Button, Input }
+
+pub data Candidate { buttons: [Button], binding: read Binding }
+
+pub data Match {
+  buttons: List<Button>,  // In the order that they went down.
+  binding: read Binding,
+  used: Size,  // How many of the later inputs it took to complete the chord.
+}
+
+// `at` is when it can first be known whether there's a chord, and which.
+pub data Decision { found: Match?, at: Int }
+
+// Lists the chords that a press of `button` could begin, from the top layer down. A button that's
+// already down can't join one, and a layer that binds a button hides its chords in lower layers.
+pub fn candidates(
+  profile: Profile,
+  stack: Stack,
+  button: Button,
+  down: Set<Button>,
+) -> List<Candidate> {
+  var found = List<Candidate>()
+  for depth, name in reverse stack {
+    above = stack[depth + 1..]
+    for buttons, binding in profile.layer(name).chords {
+      if not buttons.has(button) { continue }
+      if buttons.all(member => not down.has(member) and profile.binding(above, member) is none) {
+        found.push(Candidate { buttons, binding })
+      }
+    }
+  }
+
+  found
+}
+
+// Gathers the presses that follow for as long as they could make a chord, and takes the longest
+// one that they completed.
+pub fn decide(
+  take possible: List<Candidate>,
+  press: Input,
+  later: [Input],
+  deadline: Int,
+) -> Decision {
+  var gathered: List<Button> = [press.button], found: Match? = none
+  if possible.is_empty() { return Decision { found, at: press.at } }
+
+  for index, input in later {
+    if input.at >= deadline { break }
+    if gathered.has(input.button) { return Decision { found, at: input.at } }  // It came up.
+    if input.direction is :up { continue }
+
+    gathered.push(input.button)
+    possible.retain(chord => chord.buttons.has(input.button))
+    if possible.find_where(chord => chord.buttons.size == gathered.size) is some(complete) {
+      found = Match { buttons: gathered, binding: possible[complete].binding, used: index + 1 }
+    }
+
+    can_grow = possible.any(chord => chord.buttons.size > gathered.size)
+    if not can_grow { return Decision { found, at: input.at } }
+  }
+
+  Decision { found, at: deadline }
+}
