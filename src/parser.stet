@@ -2,16 +2,17 @@
 import ./key_names
 import ./keyboard { Key }
 import ./lines { Line, Millis, Mistake }
+import ./macros { Draft }
 import ./profile { Action, Binding, Hold, Interruption, Layer, Profile }
 import ./recording { Button }
 
 // Each of these begins an action or a part of one, so it can't be the name of a key.
-const reserved_words: List<Text> = ["none", "layer", "tap", "hold"]
+const reserved_words: List<Text> = ["none", "layer", "macro", "tap", "hold"]
 
 const default_hold_time = 200
 const default_chord_time = 50
 
-type Section = settings | layer(name: Text)
+type Section = settings | layer(name: Text) | macro(name: Text)
 
 // A name that may be defined further down, so it's checked at the end.
 data Mention { name: Text, line: Int }
@@ -24,6 +25,8 @@ type Parser {
   chord_time: Millis? = none,
   layers: Map<Text, Layer> = Map(),
   layers_used: List<Mention> = [],
+  macros: Map<Text, Draft> = Map(),
+  macros_used: List<Mention> = [],
 }
 
 pub fn parse(text: [u8]) -> Profile {
@@ -40,24 +43,34 @@ fn Parser.read_line(edit self, edit line: Line) {
   }
 
   if line.accept("layer") { return @begin_layer(edit line) }
+  if line.accept("macro") { return @begin_macro(edit line) }
   match @section {
     :settings => @read_setting(edit line)
     :layer(_) => fail line.mistake("expected a binding such as 'a = enter' (settings go first)")
+    :macro(name) => {
+      edit draft = @macros.get(name) else panic("a section's macro is added when it begins")
+      read_macro_line(edit line, edit draft, @keys)
+    }
   }
 }
 
 fn Parser.finish(take self) -> Profile {
-  if @layers_used.first_where(used => not @layers.has(used.name)) is some(unknown) {
-    fail Mistake { line: unknown.line, message: "there's no layer '{unknown.name}'" }
-  }
-
+  check_defined(@layers_used, "layer", @layers)
+  check_defined(@macros_used, "macro", @macros)
   base = @layers.keys().first()
     else fail Mistake { line: 1, message: "a profile needs a layer, such as 'layer base'" }
   Profile {
     buttons: @buttons,
     layers: @layers,
+    macros: Map.of_pairs(@macros.map((name, draft) => (copy name, draft.finish()))),
     base,
     chord_time: @chord_time else default_chord_time,
+  }
+}
+
+fn check_defined<T>(mentions: [Mention], kind: Str, defined: Map<Text, T>) {
+  if mentions.first_where(mention => not defined.has(mention.name)) is some(unknown) {
+    fail Mistake { line: unknown.line, message: "there's no {kind} '{unknown.name}'" }
   }
 }
 
@@ -71,7 +84,7 @@ fn Parser.read_setting(edit self, edit line: Line) {
   } else if line.accept("chord-time") {
     read_time(edit line, edit @chord_time)
   } else {
-    fail line.expected("'buttons', 'keys', 'hold-time', 'chord-time' or 'layer'")
+    fail line.expected("'buttons', 'keys', 'hold-time', 'chord-time', 'layer' or 'macro'")
   }
 }
 
@@ -148,7 +161,39 @@ fn Parser.read_action(edit self, edit line: Line) -> Action {
     return :layer(name)
   }
 
+  if line.accept("macro") {
+    name = line.name("the macro's name")
+    @macros_used.push(Mention { name, line: line.number })
+    return :macro(name)
+  }
+
   :keys(read_combination(edit line, "key", @keys))
+}
+
+fn Parser.begin_macro(edit self, edit line: Line) {
+  name = line.name("the macro's name")
+  if @macros.has(name) { fail line.mistake("there's already a macro '{name}'") }
+  @macros[name] = Draft()
+  @section = :macro(name)
+}
+
+fn read_macro_line(edit line: Line, edit draft: Draft, known_keys: Set<Key>) {
+  if line.accept("press") {
+    for key in read_combination(edit line, "key", known_keys) { draft.press(key, line) }
+  } else if line.accept("release") {
+    for key in reverse read_combination(edit line, "key", known_keys) { draft.release(key, line) }
+  } else if line.accept("tap") {
+    keys = read_combination(edit line, "key", known_keys)
+    time = if line.accept("for") { line.millis() } else { 0 }
+    for key in keys { draft.press(key, line) }
+    draft.wait(time, line)
+    for key in reverse keys { draft.release(key, line) }
+  } else if line.accept("wait") {
+    time = line.millis()
+    draft.wait(time, line)
+  } else {
+    fail line.expected("'press', 'release', 'tap' or 'wait'")
+  }
 }
 
 // Reads one or more different names that are joined by "+".

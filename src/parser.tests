@@ -73,3 +73,14 @@ test "a chord is a set of different buttons" {
   expect complaint(in_layer("a+b = x\nb+a = y")) == "4: b+a is already bound in this layer"
   expect complaint(in_layer("a+a = x")) == "3: 'a' is named twice"
 }
+
+test "a macro has to exist, and can only let go of what it holds" {
+  expect complaint(in_layer("a = macro m")) == "3: there's no macro 'm'"
+  expect complaint(in_layer("macro m\nmacro m")) == "4: there's already a macro 'm'"
+  expect complaint(in_layer("macro m\nrelease x")) == "4: this macro doesn't hold x"
+  expect complaint(in_layer("macro m\npress x\ntap x")) == "5: this macro already holds x"
+  expect complaint(in_layer("macro m\nwait 1000000000000000\nwait 1"))
+    == "5: this macro lasts over 10^15 ms"
+  expect complaint(in_layer("macro m\nsleep 5"))
+    == "4: expected 'press', 'release', 'tap' or 'wait', but found 'sleep'"
+}

@@ -1,12 +1,14 @@
 // What a profile says, once it has been read and checked.
 import ./keyboard { Key }
 import ./lines { Millis }
+import ./macros { Macro }
 import ./recording { Button }
 
 pub type Action =
   | nothing
   | keys(List<Key>)  // These go down in order, and come up in reverse.
   | layer(Text)
+  | macro(Text)
 
 // What another button has to do to make a press into a hold before its time is up.
 pub type Interruption = ignored | press | tap
@@ -24,12 +26,17 @@ pub data Layer {
 pub data Profile {
   buttons: Set<Button>,
   layers: Map<Text, Layer>,
+  macros: Map<Text, Macro>,
   base: Text,  // This layer is always open, at the bottom of the stack.
   chord_time: Millis,
 }
 
 pub fn Profile.layer(self, name: Str) -> read Layer {
   @layers.get(name) else panic("the parser checks each layer's name")
+}
+
+pub fn Profile.macro(self, name: Str) -> read Macro {
+  @macros.get(name) else panic("the parser checks each macro's name")
 }
 
 // The names of the open layers, from the bottom up.

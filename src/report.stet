@@ -1,7 +1,6 @@
 // Words a replay as a table, with a reason for each event.
 import unicode
 import ./gestures { Gesture }
-import ./keyboard { Source }
 import ./recording { Recording }
 import ./replay { Entry, Replay }
 import ./timeline { Step }
@@ -30,11 +29,11 @@ fn event(entry: Entry) -> Text {
 fn reason(played: Replay, entry: Entry) -> Text {
   var text = cause(entry.step, played.gestures[entry.step.source])
   if entry.step.behind is some(earlier) {
-    text.add("; buffered until {source_name(played, earlier)} was decided")
+    text.add("; buffered until {button_names(played.gestures[earlier])} was decided")
   }
 
   if entry.outcome is some(:absorbed(holder)) {
-    text.add("; {source_name(played, holder)} holds it too")
+    text.add("; {source_name(played.gestures[holder])} holds it too")
   }
 
   text
@@ -42,6 +41,9 @@ fn reason(played: Replay, entry: Entry) -> Text {
 
 fn cause(step: Step, gesture: Gesture) -> Text {
   match step.cause {
+    :macro_ended => "{source_name(gesture)} ended"
+    :pressed if gesture.action is :macro(_) =>
+      "{source_name(gesture)}: {beginning(gesture)}{chord_wait(gesture)}"
     :pressed => beginning(gesture) + chord_wait(gesture)
     :released(button) if gesture.buttons.size > 1 =>
       "{button} released, ending the {noun(gesture)} of {button_names(gesture)}{place(gesture)}"
@@ -78,7 +80,11 @@ fn place(gesture: Gesture) -> Text {
 
 fn button_names(gesture: Gesture) -> Text { gesture.buttons.join("+") }
 
-fn source_name(played: Replay, source: Source) -> Text { button_names(played.gestures[source]) }
+// The time of the press tells overlapping runs of one macro apart.
+fn source_name(gesture: Gesture) -> Text {
+  :macro(name) = gesture.action else return button_names(gesture)
+  "macro {name} (from {gesture.pressed_at} ms)"
+}
 
 fn summary(played: Replay, presses: Recording) -> Text {
   count = played.entries.count(entry => entry.is_sent())

@@ -46,3 +46,13 @@ test "a chord names its buttons, and a press says when it waited for one" {
     "90 up tab 0 a released, ending the press of b+a in base",
   ]
 }
+
+test "each run of a macro is named, and keeps the delay of its start" {
+  scripted = "layer base\na = tap macro m hold x\nmacro m\npress shift\nwait 50"
+  expect rows(scripted, "0 down a, 10 up a, 20 down a, 25 up a") == [
+    "10 down shift 10 macro m (from 0 ms): a tapped for 10 ms in base",
+    "25 (shift stays down) 5 macro m (from 20 ms): a tapped for 5 ms in base; macro m (from 0 ms) holds it too",
+    "60 (shift stays down) 10 macro m (from 0 ms) ended; macro m (from 20 ms) holds it too",
+    "75 up shift 5 macro m (from 20 ms) ended",
+  ]
+}

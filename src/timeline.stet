@@ -2,11 +2,12 @@
 import ./gestures { Gesture }
 import ./keyboard { Key, Source }
 import ./lines { Millis }
+import ./macros { Macro }
 import ./profile { Action, Profile, Stack }
 import ./recording { Button, Direction, Input, Recording }
 
 pub type Change = key(Direction, Key) | layers(Stack) | nothing
-pub type Cause = pressed | released(Button)
+pub type Cause = pressed | released(Button) | macro_ended
 
 pub data Step {
   at: Int,
@@ -17,7 +18,7 @@ pub data Step {
   change: Change = :nothing,
 }
 
-// A step's source is a position in `gestures`.
+// The steps are in order of time. A step's source is a position in `gestures`.
 pub data Timeline { gestures: List<Gesture>, steps: List<Step> }
 
 // What a press began. Its release undoes this, and never looks at the profile again.
@@ -41,12 +42,18 @@ pub fn plan(profile: Profile, recording: Recording) -> Timeline {
       :down if planner.down.has(input.button) => {}  // It has already joined a chord.
       :down => {
         later = recording.inputs[index + 1..]
-        planner.begin(gestures.decide(profile, planner.stack(), planner.down, input, later))
+        planner.begin(
+          profile,
+          gestures.decide(profile, planner.stack(), planner.down, input, later),
+        )
       }
       :up => planner.release(input)
     }
   }
 
+  // A macro's steps were all listed when it began, and this weaves them in with what came later.
+  // The sort has to be stable, so that steps in the same millisecond stay in the order they began.
+  planner.steps.sort_by_int(step => step.at)
   Timeline { gestures: planner.gestures, steps: planner.steps }
 }
 
@@ -77,17 +84,29 @@ fn Planner.advance(
   Step { at: @now, delay: @now - input_at, behind, source, cause }
 }
 
-fn Planner.begin(edit self, take gesture: Gesture) {
+fn Planner.begin(edit self, profile: Profile, take gesture: Gesture) {
   step = @advance(@gestures.size, :pressed, gesture.pressed_at, ready_at: gesture.decided_at())
   @down.extend(gesture.buttons)
   @held.push(Held { source: step.source, buttons: gesture.buttons, action: gesture.action })
   match gesture.action {
     :layer(_) => @steps.push(Step { ..step, change: :layers(@stack()) })
+    :macro(name) => @schedule(profile.macro(name), step)
     :nothing => @steps.push(step)
     :keys(keys) => for key in keys { @steps.push(Step { ..step, change: :key(:down, key) }) }
   }
 
   @gestures.push(gesture)
+}
+
+fn Planner.schedule(edit self, macro: Macro, start: Step) {
+  for move in macro.moves {
+    @steps.push(Step {
+      ..start,
+      at: start.at + move.offset,
+      cause: if move.is_cleanup { :macro_ended } else { :pressed },
+      change: :key(move.direction, move.key),
+    })
+  }
 }
 
 // A chord ends with the first of its buttons to come up, so the others find nothing to undo.
@@ -98,7 +117,7 @@ fn Planner.release(edit self, input: Input) {
   step = @advance(ended.source, :released(input.button), input.at, ready_at: input.at)
   match ended.action {
     :layer(_) => @steps.push(Step { ..step, change: :layers(@stack()) })
-    :nothing => {}
+    :macro(_) | :nothing => {}  // A macro runs to its end, and lets go of its own keys.
     :keys(keys) => for key in reverse keys { @steps.push(Step { ..step, change: :key(:up, key) }) }
   }
 }

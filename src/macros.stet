@@ -1,0 +1,43 @@
+// A macro is a list of timed key moves that ends with nothing held.
+import ./keyboard { Key }
+import ./lines { Line, Millis }
+import ./recording { Direction }
+
+pub data Move {
+  offset: Millis,  // From the macro's start.
+  direction: Direction,
+  key: Key,
+  is_cleanup: Bool = false,  // The macro ended while it held this key.
+}
+
+pub type Macro { pub readonly moves: List<Move> }
+
+// A macro that's still being read. A mistake is reported against the given line.
+pub type Draft { moves: List<Move> = [], held: List<Key> = [], length: Millis = 0 }
+
+pub fn Draft.new() -> Draft { Draft {} }
+
+pub fn Draft.press(edit self, key: Key, line: Line) {
+  if @held.has(key) { fail line.mistake("this macro already holds {key}") }
+  @held.push(key)
+  @moves.push(Move { offset: @length, direction: :down, key })
+}
+
+pub fn Draft.release(edit self, key: Key, line: Line) {
+  position = @held.find(key) else fail line.mistake("this macro doesn't hold {key}")
+  _ = @held.remove(position)
+  @moves.push(Move { offset: @length, direction: :up, key })
+}
+
+pub fn Draft.wait(edit self, time: Millis, line: Line) {
+  @length = Millis.of(@length + time) else fail line.mistake("this macro lasts over 10^15 ms")
+}
+
+pub fn Draft.finish(self) -> Macro {
+  var moves = copy @moves
+  for key in reverse @held {
+    moves.push(Move { offset: @length, direction: :up, key, is_cleanup: true })
+  }
+
+  Macro { moves }
+}
