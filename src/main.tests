@@ -1,5 +1,6 @@
 // These tests run the real main on a simulated machine.
 import server/scenarios { CommandResult, run_command, start_command }
+import ./samples
 
 const files: [(Str, [u8])] = [
   ("profile", "buttons a b c\nlayer base\na = shift\nb = shift+x\n"),
@@ -74,4 +75,22 @@ test "a reader that goes away ends the tool with 141" with scenarios {
     process.close_output()
     expect process.wait_for_exit(1m) == 141
   })
+}
+
+test "a damaged profile or recording is replayed or refused, with no panic" (
+  seed: u64,
+  in_profile: Bool,
+  position: u16,
+  new_byte: u8?,
+) {
+  sample = samples.generate(seed)
+  var profile_text = sample.profile_text().into_bytes()
+  var presses_text = sample.presses_text().into_bytes()
+  edit damaged = if in_profile or presses_text.is_empty() { profile_text } else { presses_text }
+  index = Int(position) % damaged.size
+  if new_byte is some(byte) { damaged[index] = byte } else { damaged.truncate(index) }
+
+  profile = parser.parse(profile_text) catch _ { return }
+  presses = recording.parse(presses_text, profile.buttons) catch _ { return }
+  expect report.render(replay.run(profile, presses), presses, show_all: true).starts_with("time")
 }

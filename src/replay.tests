@@ -1,4 +1,5 @@
 import ./parser
+import ./samples { Sample }
 
 // Takes inputs such as "0 down a, 5 up a", and returns what the game receives in the same form.
 fn received(profile_text: Str, inputs: Str) -> Text {
@@ -223,4 +224,45 @@ test "a macro overlaps itself" {
 test "a macro keeps running while a press is undecided, and goes first in a tie" {
   expect received(scripted, "0 down a, 5 down r, 20 up r")
     == "0 down shift, 0 down h, 10 up h, 20 down i, 20 up i, 20 up shift, 20 down esc, 20 up esc"
+}
+
+fn replay_sample(sample: Sample) -> Replay {
+  mapping = parser.parse(sample.profile_text())
+  run(mapping, recording.parse(sample.presses_text(), mapping.buttons))
+}
+
+test "whatever is pressed, the game's events make sense, come in time and leave nothing down" (
+  seed: u64,
+) {
+  sample = samples.generate(seed)
+  longest_hold =
+    sample.rules.filter(rule => rule.hold is not none).map(rule => rule.hold_time).max() else 0
+  var down = Set<Text>(), now = 0
+  for entry in replay_sample(sample).entries {
+    expect entry.step.at >= now
+    expect 0 <= entry.step.delay <= max(sample.chord_time, longest_hold)
+    now = entry.step.at
+    if entry.is_sent() and entry.step.change is :key(direction, key) {
+      has_moved = if direction is :down { down.add(key) } else { down.swap_remove(key) }
+      expect has_moved
+    }
+  }
+
+  expect down.is_empty()
+}
+
+test "every press is in exactly one gesture, in the order that they happened" (seed: u64) {
+  sample = samples.generate(seed)
+  expect replay_sample(sample).gestures.flat_map(gesture => copy gesture.buttons)
+    == sample.events.filter(event => event.is_down).map(event => copy event.button)
+}
+
+test "the past doesn't depend on what's pressed later" (seed: u64) {
+  whole = samples.generate(seed)
+  entries = replay_sample(whole).entries
+  for kept, first_dropped in whole.events {
+    shorter = replay_sample(Sample { ..whole, events: whole.events[..kept] })
+    expect shorter.entries.filter(entry => entry.step.at < first_dropped.at)
+      == entries.filter(entry => entry.step.at < first_dropped.at)
+  }
 }

@@ -1,0 +1,165 @@
+// Random profiles and presses for tests. They use few buttons, few keys and short times, so that
+// things often overlap and tie. Nothing here comes from the real code.
+import random { Rng }
+
+pub type Act = nothing | keys(List<Text>) | layer(Int) | macro(Int)
+pub type Early = no | press | tap
+
+pub data Rule {
+  layer: Int,
+  buttons: List<Text>,
+  act: Act,
+  hold: Act?,
+  hold_time: Int,
+  early: Early,
+}
+
+pub type MacroLine = press(Text) | release(Text) | wait(Int)
+pub data Event { at: Int, is_down: Bool, button: Text }
+
+// Every button is up after the last event.
+pub data Sample {
+  chord_time: Int,
+  rules: List<Rule>,
+  macros: List<List<MacroLine>>,
+  events: List<Event>,
+}
+
+const all_buttons: List<Text> = ["a", "b", "c", "d", "e"]
+const all_keys: List<Text> = ["w", "x", "y", "z"]
+const layer_count = 3
+const macro_count = 2
+
+pub fn generate(seed: u64) -> Sample {
+  var rng = random.new(seed)
+  Sample {
+    chord_time: rng.below(8),
+    rules: random_rules(edit rng),
+    macros: List.filled_by(macro_count, _ => random_macro(edit rng)),
+    events: random_events(edit rng),
+  }
+}
+
+fn pick(edit rng: Rng, names: [Text], count: Int) -> List<Text> {
+  var shuffled = copy names
+  rng.shuffle(edit shuffled)
+  shuffled.first_items(count)
+}
+
+fn random_act(edit rng: Rng, is_tap: Bool) -> Act {
+  match rng.below(8) {
+    0 => :nothing
+    1 | 2 if not is_tap => :layer(rng.below(layer_count))
+    3 => :macro(rng.below(macro_count))
+    else => {
+      count = 1 + rng.below(2)
+      :keys(pick(edit rng, all_keys, count))
+    }
+  }
+}
+
+fn random_rules(edit rng: Rng) -> List<Rule> {
+  var rules = List<Rule>()
+  for layer in 0..layer_count {
+    for _ in 0..if layer == 0 { 12 } else { 4 } {
+      size = max(1, rng.below(4))
+      buttons = pick(edit rng, all_buttons, size).sorted()
+      if rules.any(rule => rule.layer == layer and rule.buttons == buttons) { continue }
+
+      hold: Act? = if rng.below(3) == 0 { random_act(edit rng, is_tap: false) } else { none }
+      act = random_act(edit rng, is_tap: hold is not none)
+      rules.push(Rule {
+        layer,
+        buttons,
+        act,
+        hold,
+        hold_time: rng.below(12),
+        early: Early.all[rng.below(3)],
+      })
+    }
+  }
+
+  rules
+}
+
+fn random_macro(edit rng: Rng) -> List<MacroLine> {
+  var script = List<MacroLine>(), held = Set<Text>()
+  for _ in 0..rng.below(8) {
+    key = all_keys[rng.below(all_keys.size)]
+    if held.swap_remove(key) {
+      script.push(:release(key))
+    } else {
+      held.add(key)
+      script.push(:press(key))
+    }
+
+    if rng.below(2) == 0 { script.push(:wait(rng.below(10))) }
+  }
+
+  script
+}
+
+fn random_events(edit rng: Rng) -> List<Event> {
+  var events = List<Event>(), down = Set<Text>(), at = 0
+  longest_gap = 1 + rng.below(8)
+  for _ in 0..rng.below(40) {
+    at += rng.below(longest_gap + 1)
+    button = all_buttons[rng.below(all_buttons.size)]
+    is_down = not down.swap_remove(button)
+    if is_down { down.add(button) }
+    events.push(Event { at, is_down, button })
+  }
+
+  for button in down {
+    at += rng.below(longest_gap + 1)
+    events.push(Event { at, is_down: false, button })
+  }
+
+  events
+}
+
+fn act_text(act: Act) -> Text {
+  match act {
+    :nothing => "none"
+    :keys(keys) => keys.join("+")
+    :layer(number) => "layer l{number}"
+    :macro(number) => "macro m{number}"
+  }
+}
+
+fn meaning_text(rule: Rule) -> Text {
+  hold = rule.hold else return act_text(rule.act)
+  early = if rule.early is :no { "" } else { "or {rule.early.name}" }
+  "tap {act_text(rule.act)} hold {act_text(hold)} after {rule.hold_time} {early}"
+}
+
+pub fn Sample.profile_text(self) -> Text {
+  var text = "buttons {all_buttons.join(" ")}\nchord-time {@chord_time}\n"
+  for layer in 0..layer_count {
+    text.add("layer l{layer}\n")
+    for rule in @rules {
+      if rule.layer == layer {
+        text.add("{rule.buttons.join("+")} = {meaning_text(rule)}\n")
+      }
+    }
+  }
+
+  for number, script in @macros {
+    text.add("macro m{number}\n")
+    for line in script {
+      text.add(match line {
+        :press(key) => "press {key}\n"
+        :release(key) => "release {key}\n"
+        :wait(time) => "wait {time}\n"
+      })
+    }
+  }
+
+  text
+}
+
+pub fn Sample.presses_text(self) -> Text {
+  @events
+    .map(event => "{event.at} {if event.is_down { "down" } else { "up" }} {event.button}\n")
+    .join("")
+}
