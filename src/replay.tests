@@ -1,3 +1,4 @@
+import ./handheld { Sent }
 import ./parser
 import ./samples { Sample }
 
@@ -264,5 +265,24 @@ test "the past doesn't depend on what's pressed later" (seed: u64) {
     shorter = replay_sample(Sample { ..whole, events: whole.events[..kept] })
     expect shorter.entries.filter(entry => entry.step.at < first_dropped.at)
       == entries.filter(entry => entry.step.at < first_dropped.at)
+  }
+}
+
+test "the game receives what a handheld with a real buffer would send" (seed: u64) {
+  for variation in 0..20 {
+    sample = samples.generate(seed *% 20 +% u64(variation))
+    var sent = List<Sent>()
+    for entry in replay_sample(sample).entries {
+      if entry.is_sent() and entry.step.change is :key(direction, key) {
+        sent.push(Sent {
+          at: entry.step.at,
+          is_down: direction is :down,
+          key,
+          delay: entry.step.delay,
+        })
+      }
+    }
+
+    expect sent == handheld.play(sample)
   }
 }
