@@ -41,10 +41,11 @@ fn reason(played: Replay, entry: Entry) -> Text {
 
 fn cause(step: Step, gesture: Gesture) -> Text {
   match step.cause {
-    :macro_ended => "{source_name(gesture)} ended"
-    :pressed if gesture.action is :macro(_) =>
-      "{source_name(gesture)}: {beginning(gesture)}{chord_wait(gesture)}"
+    :pressed if gesture.action is :macro(name) =>
+      "{beginning(gesture)}, starting macro {name}{chord_wait(gesture)}"
     :pressed => beginning(gesture) + chord_wait(gesture)
+    :macro_continued(offset) => "{offset} ms into {source_name(gesture)}"
+    :macro_ended => "end of {source_name(gesture)}"
     :released(button) if gesture.buttons.size > 1 =>
       "{button} released, ending the {noun(gesture)} of {button_names(gesture)}{place(gesture)}"
     :released(button) => "{button} released, ending its {noun(gesture)}{place(gesture)}"
@@ -83,7 +84,7 @@ fn button_names(gesture: Gesture) -> Text { gesture.buttons.join("+") }
 // The time of the press tells overlapping runs of one macro apart.
 fn source_name(gesture: Gesture) -> Text {
   :macro(name) = gesture.action else return button_names(gesture)
-  "macro {name} (from {gesture.pressed_at} ms)"
+  "macro {name} ({button_names(gesture)} at {gesture.pressed_at})"
 }
 
 fn summary(played: Replay, presses: Recording) -> Text {

@@ -48,11 +48,13 @@ test "a chord names its buttons, and a press says when it waited for one" {
 }
 
 test "each run of a macro is named, and keeps the delay of its start" {
-  scripted = "layer base\na = tap macro m hold x\nmacro m\npress shift\nwait 50"
+  scripted = "layer base\na = tap macro m hold x\nmacro m\npress shift\nwait 50\nrelease shift"
   expect rows(scripted, "0 down a, 10 up a, 20 down a, 25 up a") == [
-    "10 down shift 10 macro m (from 0 ms): a tapped for 10 ms in base",
-    "25 (shift stays down) 5 macro m (from 20 ms): a tapped for 5 ms in base; macro m (from 0 ms) holds it too",
-    "60 (shift stays down) 10 macro m (from 0 ms) ended; macro m (from 20 ms) holds it too",
-    "75 up shift 5 macro m (from 20 ms) ended",
+    "10 down shift 10 a tapped for 10 ms in base, starting macro m",
+    "25 (shift stays down) 5 a tapped for 5 ms in base, starting macro m; macro m (a at 0) holds it too",
+    "60 (shift stays down) 10 50 ms into macro m (a at 0); macro m (a at 20) holds it too",
+    "75 up shift 5 50 ms into macro m (a at 20)",
   ]
+  expect rows("layer base\na = macro m\nmacro m\npress x\nwait 5", "0 down a")[1]
+    == "5 up x 0 end of macro m (a at 0)"
 }

@@ -2,12 +2,12 @@
 import ./gestures { Gesture }
 import ./keyboard { Key, Source }
 import ./lines { Millis }
-import ./macros { Macro }
+import ./macros { Macro, Move }
 import ./profile { Action, Profile, Stack }
 import ./recording { Button, Direction, Input, Recording }
 
 pub type Change = key(Direction, Key) | layers(Stack) | nothing
-pub type Cause = pressed | released(Button) | macro_ended
+pub type Cause = pressed | released(Button) | macro_continued(offset: Millis) | macro_ended
 
 pub data Step {
   at: Int,
@@ -103,10 +103,15 @@ fn Planner.schedule(edit self, macro: Macro, start: Step) {
     @steps.push(Step {
       ..start,
       at: start.at + move.offset,
-      cause: if move.is_cleanup { :macro_ended } else { :pressed },
+      cause: cause_of(move),
       change: :key(move.direction, move.key),
     })
   }
+}
+
+fn cause_of(move: Move) -> Cause {
+  if move.is_cleanup { return :macro_ended }
+  if move.offset == 0 { :pressed } else { :macro_continued(move.offset) }
 }
 
 // A chord ends with the first of its buttons to come up, so the others find nothing to undo.
