@@ -1,0 +1,37 @@
+#!/bin/sh
+# Runs the built program on long recordings, where anything quadratic would never finish.
+set -eu
+
+cat > profile <<'END'
+buttons a b l
+layer base
+  a = tap x hold shift after 1000000000000000
+  b = macro long
+  l = y
+  l+b = z
+macro long
+  press w
+  wait 1000000000000000
+END
+
+expect_ending() {
+  "$PROGRAM" profile presses > out
+  printf '%s\nNo key remains pressed.\n' "$1" > expected
+  tail -n 2 out | diff expected -
+}
+
+# Half a million inputs wait in the buffer behind one undecided press.
+awk 'BEGIN {
+  print "0 down a"
+  for (at = 1; at <= 250000; at++) { print at " down l"; print at " up l" }
+  print "300000 up a"
+}' > presses
+expect_ending '500,002 key events, delayed by at most 300000 ms.'
+
+# A quarter of a million runs of one macro all hold the same key.
+awk 'BEGIN { for (at = 0; at < 250000; at++) { print at " down b"; print at " up b" } }' > presses
+expect_ending '2 key events, delayed by at most 0 ms.'
+
+# The longest macro begins at the latest time.
+printf '1000000000000000 down b\n' > presses
+"$PROGRAM" profile presses | grep -q '^2000000000000050  up w '
