@@ -3,7 +3,7 @@ import ./gestures { Gesture }
 import ./keyboard { Key, Keyboard, Outcome }
 import ./profile { Profile }
 import ./recording { Recording }
-import ./timeline { Step }
+import ./timeline { Step, Timeline, open_holds }
 
 // Only a step that changes a key has an outcome.
 pub data Entry { step: Step, outcome: Outcome? }
@@ -12,10 +12,46 @@ pub data Replay { gestures: List<Gesture>, entries: List<Entry>, keys_down: List
 
 pub fn Entry.is_sent(self) -> Bool { @outcome is some(:sent) }
 
+// How many more times the game has seen `key` go down than come up.
+pub spec fn seen_down(entries: [Entry], key: Key) -> Int {
+  entries.sum(entry => if entry.outcome is some(:sent) { entry.step.effect_on(key) } else { 0 })
+}
+
+// The game has `key` down once if any hold on it is open, and otherwise not at all.
+spec fn mirrors(entries: [Entry], steps: [Step], key: Key) -> Bool {
+  seen_down(entries, key) == if open_holds(steps, key) > 0 { 1 } else { 0 }
+}
+
 pub fn run(profile: Profile, recording: Recording) -> Replay {
-  planned = timeline.plan(profile, recording)
+  play(timeline.plan(profile, recording))
+}
+
+fn play(take planned: Timeline) -> Replay {
+  claim result.entries.map(entry => entry.step) == old planned.steps
+
+  claim every key: Key {
+    every count in 0..=result.entries.size {
+      mirrors(result.entries[..count], (old planned.steps)[..count], key)
+    }
+  }
+
+  claim every key: Key {
+    result.keys_down.has(key) == (seen_down(result.entries, key) == 1)
+  }
+
+  spec steps = planned.steps
   var keyboard = Keyboard(), entries = List<Entry>()
-  for step in take planned.steps {
+  for done, step in take planned.steps {
+    invariant entries.map(entry => entry.step) == steps[..done]
+    invariant every key: Key { keyboard.holder_count(key) == open_holds(steps[..done], key) }
+    invariant every key: Key {
+      seen_down(entries, key) == min(keyboard.holder_count(key), 1)
+    }
+
+    invariant every key: Key {
+      every count in 0..=entries.size { mirrors(entries[..count], steps[..count], key) }
+    }
+
     outcome: Outcome? = match step.change {
       :key(direction, key) => keyboard.apply(step.source, direction, key)
       :layers(_) | :nothing => none

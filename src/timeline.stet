@@ -1,6 +1,6 @@
 // Works through the inputs in order, and lists what each source does and when.
 import ./gestures { Gesture }
-import ./keyboard { Key, Source }
+import ./keyboard { Key, Source, weight }
 import ./lines { Millis }
 import ./macros { Macro, Move }
 import ./profile { Action, Profile, Stack }
@@ -20,6 +20,13 @@ pub data Step {
 
 // The steps are in order of time. A step's source is a position in `gestures`.
 pub data Timeline { gestures: List<Gesture>, steps: List<Step> }
+
+pub spec fn Step.effect_on(self, key: Key) -> Int {
+  if @change is :key(direction, moved) and moved == key { weight(direction) } else { 0 }
+}
+
+// How many holds on `key` these steps begin and don't end.
+pub spec fn open_holds(steps: [Step], key: Key) -> Int { steps.sum(step => step.effect_on(key)) }
 
 // What a press began. Its release undoes this, and never looks at the profile again.
 data Held { source: Source, buttons: List<Button>, action: Action }
