@@ -21,6 +21,10 @@ pub fn candidates(
   button: Button,
   down: Set<Button>,
 ) -> List<Candidate> {
+  claim every chord in result {
+    every member in chord.buttons { not down.has(member) }
+  }
+
   var found = List<Candidate>()
   for depth, name in reverse stack {
     above = stack[depth + 1..]
@@ -35,6 +39,12 @@ pub fn candidates(
   found
 }
 
+spec fn is_drawn_from(buttons: [Button], first: Button, chords: [Candidate]) -> Bool {
+  buttons.first() == first and every button in buttons {
+    button == first or any chord in chords { chord.buttons.has(button) }
+  }
+}
+
 // Gathers the presses that follow for as long as they could make a chord, and takes the longest
 // one that they completed.
 pub fn decide(
@@ -43,10 +53,18 @@ pub fn decide(
   later: [Input],
   deadline: Int,
 ) -> Decision {
+  claim if result.found is some(found) { is_drawn_from(found.buttons, press.button, old possible) }
+
   var gathered: List<Button> = [press.button], found: Match? = none
   if possible.is_empty() { return Decision { found, at: press.at } }
 
   for index, input in later {
+    invariant every chord in possible { (old possible).has(chord) }
+    invariant is_drawn_from(gathered, press.button, old possible)
+    invariant if found is some(longest) {
+      is_drawn_from(longest.buttons, press.button, old possible)
+    }
+
     if input.at >= deadline { break }
     if gathered.has(input.button) { return Decision { found, at: input.at } }  // It came up.
     if input.direction is :up { continue }

@@ -31,6 +31,9 @@ pub fn decide(
   press: Input,
   later: [Input],
 ) -> Gesture {
+  claim result.buttons.first() == press.button
+  claim every member in result.buttons { member == press.button or not down.has(member) }
+
   possible = chords.candidates(profile, stack, press.button, down)
   chord = chords.decide(possible, press, later, press.at + profile.chord_time)
   var gesture = Gesture {

@@ -1,5 +1,5 @@
 // A macro is a list of timed key moves that ends with nothing held.
-import ./keyboard { Key }
+import ./keyboard { Key, weight }
 import ./lines { Line, Millis }
 import ./recording { Direction }
 
@@ -10,10 +10,17 @@ pub data Move {
   is_cleanup: Bool = false,  // The macro ended while it held this key.
 }
 
+// How many more times these moves press `key` than release it.
+pub spec fn balance(moves: [Move], key: Key) -> Int {
+  moves.sum(move => if move.key == key { weight(move.direction) } else { 0 })
+}
+
 pub type Macro { pub readonly moves: List<Move> }
+  claim every key: Key { balance(@moves, key) == 0 }
 
 // A macro that's still being read. A mistake is reported against the given line.
 pub type Draft { moves: List<Move> = [], held: List<Key> = [], length: Millis = 0 }
+  claim every key: Key { balance(@moves, key) == @held.count(held => held == key) }
 
 pub fn Draft.new() -> Draft { Draft {} }
 
@@ -35,7 +42,11 @@ pub fn Draft.wait(edit self, time: Millis, line: Line) {
 
 pub fn Draft.finish(self) -> Macro {
   var moves = copy @moves
-  for key in reverse @held {
+  for left, key in reverse @held {
+    invariant every other: Key {
+      balance(moves, other) == @held[..left].count(held => held == other)
+    }
+
     moves.push(Move { offset: @length, direction: :up, key, is_cleanup: true })
   }
 

@@ -5,11 +5,22 @@ pub type Button = Text
 pub type Direction = down | up
 pub data Input { at: Millis, direction: Direction, button: Button }
 
+// Whether the last of these inputs to name `button` was a press.
+pub spec fn is_down_after(inputs: [Input], button: Button) -> Bool {
+  last = inputs.last() else return false
+  if last.button == button {
+    last.direction is :down
+  } else {
+    is_down_after(inputs[..inputs.size - 1], button)
+  }
+}
+
 // Each button goes down and up by turns, and starts up.
 pub type Recording {
   pub readonly inputs: List<Input> = [],
   pub readonly still_down: Set<Button> = Set(),
 }
+  claim every button: Button { @still_down.has(button) == is_down_after(@inputs, button) }
 
 fn Recording.add(edit self, take input: Input, line: Line) {
   if @inputs.last() is some(last) and input.at < last.at {

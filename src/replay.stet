@@ -23,6 +23,20 @@ spec fn mirrors(entries: [Entry], steps: [Step], key: Key) -> Bool {
 }
 
 pub fn run(profile: Profile, recording: Recording) -> Replay {
+  // Once all buttons are up, nothing remains pressed.
+  claim if recording.still_down.is_empty() {
+    result.keys_down.is_empty() and every key: Key { seen_down(result.entries, key) == 0 }
+  }
+
+  // The game sees each key go down and up by turns, and time never runs backward.
+  claim every key: Key {
+    every count in 0..=result.entries.size { 0 <= seen_down(result.entries[..count], key) <= 1 }
+  }
+
+  claim every i in 1..result.entries.size {
+    result.entries[i - 1].step.at <= result.entries[i].step.at
+  }
+
   play(timeline.plan(profile, recording))
 }
 

@@ -2,9 +2,9 @@
 import ./gestures { Gesture }
 import ./keyboard { Key, Source, weight }
 import ./lines { Millis }
-import ./macros { Macro, Move }
+import ./macros { Macro, Move, balance }
 import ./profile { Action, Profile, Stack }
-import ./recording { Button, Direction, Input, Recording }
+import ./recording { Button, Direction, Input, Recording, is_down_after }
 
 pub type Change = key(Direction, Key) | layers(Stack) | nothing
 pub type Cause = pressed | released(Button) | macro_continued(offset: Millis) | macro_ended
@@ -31,6 +31,10 @@ pub spec fn open_holds(steps: [Step], key: Key) -> Int { steps.sum(step => step.
 // What a press began. Its release undoes this, and never looks at the profile again.
 data Held { source: Source, buttons: List<Button>, action: Action }
 
+spec fn Held.holds_on(self, key: Key) -> Int {
+  if @action is :keys(keys) { keys.count(held => held == key) } else { 0 }
+}
+
 type Planner {
   base: Text,
   // The buffer has been handled up to this time. It's ahead of any input that had to wait.
@@ -42,9 +46,36 @@ type Planner {
   steps: List<Step> = [],
 }
 
+// Every hold that's still open belongs to a press that hasn't been released.
+spec fn Planner.is_balanced(self) -> Bool {
+  every key: Key {
+    open_holds(@steps, key) == @held.sum(held => held.holds_on(key))
+  }
+}
+
+// A held press's buttons are all down, and belong to no other.
+spec fn Planner.owns_buttons(self) -> Bool {
+  every position, held in @held {
+    every button in held.buttons {
+      @down.has(button) and every earlier in 0..position { not @held[earlier].buttons.has(button) }
+    }
+  }
+}
+
 pub fn plan(profile: Profile, recording: Recording) -> Timeline {
+  claim if recording.still_down.is_empty() {
+    every key: Key { open_holds(result.steps, key) == 0 }
+  }
+
+  claim every i in 1..result.steps.size { result.steps[i - 1].at <= result.steps[i].at }
+
   var planner = Planner { base: profile.base }
   for index, input in recording.inputs {
+    invariant planner.is_balanced() and planner.owns_buttons()
+    invariant every held in planner.held {
+      held.buttons.first() is some(first) and is_down_after(recording.inputs[..index], first)
+    }
+
     match input.direction {
       :down if planner.down.has(input.button) => {}  // It has already joined a chord.
       :down => {
@@ -58,9 +89,16 @@ pub fn plan(profile: Profile, recording: Recording) -> Timeline {
     }
   }
 
+  prove if recording.still_down.is_empty() { planner.held.first() is none }
+
   // A macro's steps were all listed when it began, and this weaves them in with what came later.
   // The sort has to be stable, so that steps in the same millisecond stay in the order they began.
+  spec unsorted = planner.steps
   planner.steps.sort_by_int(step => step.at)
+  prove every key: Key { open_holds(planner.steps, key) == open_holds(unsorted, key) } by {
+    permutation_sum(planner.steps, unsorted, step => step.effect_on(key))
+  }
+
   Timeline { gestures: planner.gestures, steps: planner.steps }
 }
 
@@ -92,6 +130,14 @@ fn Planner.advance(
 }
 
 fn Planner.begin(edit self, profile: Profile, take gesture: Gesture) {
+  proved require @is_balanced() and @owns_buttons()
+  proved require every button in gesture.buttons { not @down.has(button) }
+  claim @is_balanced() and @owns_buttons()
+  claim @held
+    == old @held + [
+      Held { source: old @gestures.size, buttons: old gesture.buttons, action: old gesture.action },
+    ]
+
   step = @advance(@gestures.size, :pressed, gesture.pressed_at, ready_at: gesture.decided_at())
   @down.extend(gesture.buttons)
   @held.push(Held { source: step.source, buttons: gesture.buttons, action: gesture.action })
@@ -106,7 +152,13 @@ fn Planner.begin(edit self, profile: Profile, take gesture: Gesture) {
 }
 
 fn Planner.schedule(edit self, macro: Macro, start: Step) {
-  for move in macro.moves {
+  claim every key: Key { open_holds(@steps, key) == open_holds(old @steps, key) }
+
+  for done, move in macro.moves {
+    invariant every key: Key {
+      open_holds(@steps, key) == open_holds(old @steps, key) + balance(macro.moves[..done], key)
+    }
+
     @steps.push(Step {
       ..start,
       at: start.at + move.offset,
@@ -123,6 +175,10 @@ fn cause_of(move: Move) -> Cause {
 
 // A chord ends with the first of its buttons to come up, so the others find nothing to undo.
 fn Planner.release(edit self, input: Input) {
+  proved require @is_balanced() and @owns_buttons()
+  claim @is_balanced() and @owns_buttons()
+  claim every held in @held { (old @held).has(held) and not held.buttons.has(input.button) }
+
   @down.swap_remove(input.button)
   position = @held.find_where(held => held.buttons.has(input.button)) else return
   ended = @held.remove(position)
@@ -130,6 +186,13 @@ fn Planner.release(edit self, input: Input) {
   match ended.action {
     :layer(_) => @steps.push(Step { ..step, change: :layers(@stack()) })
     :macro(_) | :nothing => {}  // A macro runs to its end, and lets go of its own keys.
-    :keys(keys) => for key in reverse keys { @steps.push(Step { ..step, change: :key(:up, key) }) }
+    :keys(keys) => for left, key in reverse keys {
+      invariant every other: Key {
+        open_holds(@steps, other)
+          == open_holds(old @steps, other) - keys[left..].count(held => held == other)
+      }
+
+      @steps.push(Step { ..step, change: :key(:up, key) })
+    }
   }
 }
