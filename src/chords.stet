@@ -25,6 +25,12 @@ pub fn candidates(
     every member in chord.buttons { not down.has(member) }
   }
 
+  claim every limit: Int {
+    if profile.waits_at_most(limit) {
+      every chord in result { chord.binding.waits_at_most(limit) }
+    }
+  }
+
   var found = List<Candidate>()
   for depth, name in reverse stack {
     above = stack[depth + 1..]
@@ -54,12 +60,21 @@ pub fn decide(
   deadline: Int,
 ) -> Decision {
   claim if result.found is some(found) { is_drawn_from(found.buttons, press.button, old possible) }
+  claim if result.found is some(found) {
+    any chord in old possible { chord.binding == found.binding }
+  }
+
+  claim result.at <= max(press.at, deadline)
 
   var gathered: List<Button> = [press.button], found: Match? = none
   if possible.is_empty() { return Decision { found, at: press.at } }
 
   for index, input in later {
     invariant every chord in possible { (old possible).has(chord) }
+    invariant if found is some(longest) {
+      any chord in old possible { chord.binding == longest.binding }
+    }
+
     invariant is_drawn_from(gathered, press.button, old possible)
     invariant if found is some(longest) {
       is_drawn_from(longest.buttons, press.button, old possible)

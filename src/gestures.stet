@@ -33,6 +33,10 @@ pub fn decide(
 ) -> Gesture {
   claim result.buttons.first() == press.button
   claim every member in result.buttons { member == press.button or not down.has(member) }
+  claim result.pressed_at == press.at
+  claim every limit: Int {
+    if profile.waits_at_most(limit) { result.decided_at() <= press.at + limit }
+  }
 
   possible = chords.candidates(profile, stack, press.button, down)
   chord = chords.decide(possible, press, later, press.at + profile.chord_time)

@@ -31,6 +31,18 @@ pub data Profile {
   chord_time: Millis,
 }
 
+pub spec fn Binding.waits_at_most(self, limit: Int) -> Bool {
+  if @hold is some(hold) { hold.time <= limit }
+}
+
+// No chord time or hold time in the profile is longer than `limit`.
+pub spec fn Profile.waits_at_most(self, limit: Int) -> Bool {
+  @chord_time <= limit and every _, layer in @layers {
+    (every _, binding in layer.buttons { binding.waits_at_most(limit) })
+      and (every _, binding in layer.chords { binding.waits_at_most(limit) })
+  }
+}
+
 pub fn Profile.layer(self, name: Str) -> read Layer {
   @layers.get(name) else panic("the parser checks each layer's name")
 }
@@ -44,6 +56,10 @@ pub type Stack = List<Text>
 
 // A button that a layer doesn't mention falls through to the layers below it.
 pub fn Profile.binding(self, stack: [Text], button: Button) -> read Binding? {
+  claim every limit: Int {
+    if @waits_at_most(limit) and result is some(binding) { binding.waits_at_most(limit) }
+  }
+
   for name in reverse stack {
     if @layer(name).buttons.get(button) is some(binding) { return binding }
   }

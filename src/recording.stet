@@ -21,6 +21,7 @@ pub type Recording {
   pub readonly still_down: Set<Button> = Set(),
 }
   claim every button: Button { @still_down.has(button) == is_down_after(@inputs, button) }
+  claim every i in 1..@inputs.size { @inputs[i - 1].at <= @inputs[i].at }
 
 fn Recording.add(edit self, take input: Input, line: Line) {
   if @inputs.last() is some(last) and input.at < last.at {

@@ -37,6 +37,13 @@ pub fn run(profile: Profile, recording: Recording) -> Replay {
     result.entries[i - 1].step.at <= result.entries[i].step.at
   }
 
+  // Waits don't add up, however many undecided presses are in the buffer.
+  claim every limit: Int {
+    if profile.waits_at_most(limit) {
+      every entry in result.entries { entry.step.delay <= limit }
+    }
+  }
+
   play(timeline.plan(profile, recording))
 }
 

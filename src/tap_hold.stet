@@ -18,6 +18,8 @@ pub fn decide(
   deadline: Int,
   interruption: Interruption,
 ) -> Decision {
+  claim result.at <= deadline
+
   var pressed_since = Set<Button>()
   for input in later {
     if input.at >= deadline { break }

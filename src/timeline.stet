@@ -28,6 +28,10 @@ pub spec fn Step.effect_on(self, key: Key) -> Int {
 // How many holds on `key` these steps begin and don't end.
 pub spec fn open_holds(steps: [Step], key: Key) -> Int { steps.sum(step => step.effect_on(key)) }
 
+pub spec fn delays_at_most(steps: [Step], limit: Int) -> Bool {
+  every step in steps { step.delay <= limit }
+}
+
 // What a press began. Its release undoes this, and never looks at the profile again.
 data Held { source: Source, buttons: List<Button>, action: Action }
 
@@ -68,12 +72,22 @@ pub fn plan(profile: Profile, recording: Recording) -> Timeline {
   }
 
   claim every i in 1..result.steps.size { result.steps[i - 1].at <= result.steps[i].at }
+  claim every limit: Int {
+    if profile.waits_at_most(limit) { delays_at_most(result.steps, limit) }
+  }
 
   var planner = Planner { base: profile.base }
   for index, input in recording.inputs {
     invariant planner.is_balanced() and planner.owns_buttons()
     invariant every held in planner.held {
       held.buttons.first() is some(first) and is_down_after(recording.inputs[..index], first)
+    }
+
+    invariant every limit: Int {
+      if profile.waits_at_most(limit) {
+        delays_at_most(planner.steps, limit)
+          and planner.now <= (recording.inputs[..index].last()?.at else 0) + limit
+      }
     }
 
     match input.direction {
@@ -138,6 +152,11 @@ fn Planner.begin(edit self, profile: Profile, take gesture: Gesture) {
       Held { source: old @gestures.size, buttons: old gesture.buttons, action: old gesture.action },
     ]
 
+  claim @now == max(old @now, (old gesture).decided_at())
+  claim every step in @steps {
+    (old @steps).has(step) or step.delay == @now - old gesture.pressed_at
+  }
+
   step = @advance(@gestures.size, :pressed, gesture.pressed_at, ready_at: gesture.decided_at())
   @down.extend(gesture.buttons)
   @held.push(Held { source: step.source, buttons: gesture.buttons, action: gesture.action })
@@ -153,6 +172,7 @@ fn Planner.begin(edit self, profile: Profile, take gesture: Gesture) {
 
 fn Planner.schedule(edit self, macro: Macro, start: Step) {
   claim every key: Key { open_holds(@steps, key) == open_holds(old @steps, key) }
+  claim every step in @steps { (old @steps).has(step) or step.delay == start.delay }
 
   for done, move in macro.moves {
     invariant every key: Key {
@@ -178,6 +198,8 @@ fn Planner.release(edit self, input: Input) {
   proved require @is_balanced() and @owns_buttons()
   claim @is_balanced() and @owns_buttons()
   claim every held in @held { (old @held).has(held) and not held.buttons.has(input.button) }
+  claim @now <= max(old @now, input.at)
+  claim every step in @steps { (old @steps).has(step) or step.delay == @now - input.at }
 
   @down.swap_remove(input.button)
   position = @held.find_where(held => held.buttons.has(input.button)) else return
