@@ -32,6 +32,13 @@ pub spec fn delays_at_most(steps: [Step], limit: Int) -> Bool {
   every step in steps { step.delay <= limit }
 }
 
+// These steps are one source moving these keys, in order, and nothing else.
+spec fn are_moves(steps: [Step], source: Source, direction: Direction, keys: [Key]) -> Bool {
+  steps.size == keys.size and every i, step in steps {
+    step.source == source and step.change == :key(direction, keys[i])
+  }
+}
+
 // What a press began. Its release undoes this, and never looks at the profile again.
 data Held { source: Source, buttons: List<Button>, action: Action }
 
@@ -157,6 +164,10 @@ fn Planner.begin(edit self, profile: Profile, take gesture: Gesture) {
     (old @steps).has(step) or step.delay == @now - old gesture.pressed_at
   }
 
+  claim if old gesture.action is :keys(keys) {
+    are_moves(@steps[old @steps.size..], old @gestures.size, :down, keys)
+  }
+
   step = @advance(@gestures.size, :pressed, gesture.pressed_at, ready_at: gesture.decided_at())
   @down.extend(gesture.buttons)
   @held.push(Held { source: step.source, buttons: gesture.buttons, action: gesture.action })
@@ -197,9 +208,16 @@ fn cause_of(move: Move) -> Cause {
 fn Planner.release(edit self, input: Input) {
   proved require @is_balanced() and @owns_buttons()
   claim @is_balanced() and @owns_buttons()
-  claim every held in @held { (old @held).has(held) and not held.buttons.has(input.button) }
   claim @now <= max(old @now, input.at)
   claim every step in @steps { (old @steps).has(step) or step.delay == @now - input.at }
+
+  // It ends the press that this button is in, and no other, and lets go of that press's own keys.
+  claim @held == (old @held).filter(held => not held.buttons.has(input.button))
+  claim every ended in old @held {
+    if ended.buttons.has(input.button) and ended.action is :keys(keys) {
+      are_moves(@steps[old @steps.size..], ended.source, :up, keys.reversed())
+    }
+  }
 
   @down.swap_remove(input.button)
   position = @held.find_where(held => held.buttons.has(input.button)) else return
