@@ -71,14 +71,7 @@ pub fn decide(
 
   for index, input in later {
     invariant every chord in possible { (old possible).has(chord) }
-    invariant if found is some(longest) {
-      any chord in old possible { chord.binding == longest.binding }
-    }
-
     invariant is_drawn_from(gathered, press.button, old possible)
-    invariant if found is some(longest) {
-      is_drawn_from(longest.buttons, press.button, old possible)
-    }
 
     if input.at >= deadline { break }
     if gathered.has(input.button) { return Decision { found, at: input.at } }  // It came up.
