@@ -12,3 +12,16 @@
 4. The game never sees a key go down twice, or come up when it isn't down, and time never runs backward.
 5. Presses that wait in the buffer are neither lost nor reordered.
 6. No press waits longer than the profile's longest hold time or chord time, and none is decided by something that hasn't happened yet.
+
+## Other rules
+- A time limit is exclusive: a release exactly at the hold time is a hold, and a press exactly at the chord time is too late.
+- Within one millisecond, running macros go first, oldest first, and then inputs in the order of their lines.
+- A layer that binds a button by itself, even to `none`, hides the lower layers' chords that use that button.
+- A button that's already down when a chord's first press is handled can't join that chord, and no press waits for it.
+- The release of an outside button doesn't break a chord. It takes effect after the chord does.
+- A chord's hold time counts from its first press. After its first release, its other buttons do nothing until they're pressed again.
+- A layer that two buttons hold stays open until both are up.
+- Time goes on after the last input, so undecided presses are settled and macros finish. Buttons and keys that are still down are listed, and aren't an error.
+- Names are case-sensitive, and made of ASCII letters, digits, `_` and `-`. No key can be called `none`, `layer`, `macro`, `tap` or `hold`.
+- Each time, and each macro's length, is a whole number of milliseconds up to 10^15, so that sums can't overflow.
+- Only the first mistake in a file is reported, and then no events are printed.

@@ -94,3 +94,14 @@ test "a damaged profile or recording is replayed or refused, with no panic" (
   presses = recording.parse(presses_text, profile.buttons) catch _ { return }
   expect report.render(replay.run(profile, presses), presses, show_all: true).starts_with("time")
 }
+
+const example_profile: [u8] = embed "../examples/handheld.profile"
+const example_presses: [u8] = embed "../examples/fight.presses"
+const example_output: [u8] = embed "../examples/fight.out"
+
+test "the example in README.md" with scenarios {
+  scenarios.run(main, autostart: false, files: [("profile", example_profile)], () => {
+    expect run_command("profile", input: example_presses)
+      == CommandResult { stdout: example_output.utf8_lossy() }
+  })
+}
