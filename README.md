@@ -78,10 +78,10 @@ These are proved for every profile and recording, of the events that a finished 
 - Once all buttons are up and the macros have ended, no key remains pressed.
 - The game has a key down exactly while some source holds it, so it sees each key go down and up by turns.
 - A release ends the press or chord that its button is in, and no other. If that was bound to keys, it lets go of those same keys, whatever the layers are by then.
-- Events are in order of time, and no event's delay is over the profile's longest hold time or chord time.
+- Events are in order of time, and no reported delay is over the profile's longest hold time or chord time.
 
 It's checked at run time that a source never takes a key twice, or lets go of one that it doesn't hold.
 
-The rest is only tested: reading the files, which meaning a press gets and exactly when, which layers are open, that buffered presses are neither lost nor reordered, that nothing depends on a later input, and the printed table. The tests compare random replays with a separate model that ticks once a millisecond and keeps a real buffer.
+The rest is only tested: reading the files, which meaning a press gets and exactly when, that each reported delay is the true one, which layers are open, that buffered presses are neither lost nor reordered, that nothing depends on a later input, and the printed table. The tests compare random replays with a separate model that ticks once a millisecond and keeps a real buffer.
 
 A million inputs through the example profile take about a second and a half, and 650 MB.
