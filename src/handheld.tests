@@ -20,14 +20,20 @@ data Handheld {
 
 pub fn play(sample: Sample) -> List<Sent> {
   var handheld = Handheld { sample }
-  for now in 0..(sample.events.last()?.at else 0) + 100 {
-    handheld.now = now
+  while handheld.is_busy() {
     for run in 0..handheld.runs.size { handheld.continue_run(run) }
-    handheld.buffer.append(sample.events.filter(event => event.at == now))
+    handheld.buffer.append(sample.events.filter(event => event.at == handheld.now))
     while handheld.handle_oldest() {}
+    handheld.now += 1
   }
 
   handheld.sent
+}
+
+fn Handheld.is_busy(self) -> Bool {
+  @now <= (@sample.events.last()?.at else 0)
+    or not @buffer.is_empty()
+    or @runs.any(run => run.wakes_at >= @now)
 }
 
 fn Handheld.tell_game(edit self, key: Text, delay: Int) {
@@ -47,13 +53,17 @@ fn Handheld.continue_run(edit self, run: Int) {
 
     match @runs[run].lines.remove(0) {
       :wait(time) => @runs[run].wakes_at = @now + time
-      :press(key) => {
+      :press(keys) => for key in keys {
         @runs[run].keys.push(key)
         @tell_game(key, delay)
       }
-      :release(key) => {
+      :release(keys) => for key in reverse keys {
         @runs[run].keys.retain(held => held != key)
         @tell_game(key, delay)
+      }
+      :tap(keys, time) => {
+        spelled_out: List<MacroLine> = [:press(keys), :wait(time else 0), :release(keys)]
+        @runs[run].lines = spelled_out + @runs[run].lines
       }
     }
   }
@@ -106,7 +116,7 @@ fn Handheld.rules_in_force(self, button: Text) -> List<Rule> {
 }
 
 fn rule_for(rules: [Rule], buttons: [Text]) -> Rule? {
-  rules.first_where(rule => rule.buttons == buttons.sorted())
+  rules.first_where(rule => rule.binds(buttons))
 }
 
 // The buttons that went down together, or none if more could still join them.
@@ -132,8 +142,9 @@ fn can_grow(rules: [Rule], run: [Text]) -> Bool {
 // The rule's own buttons are the first `count` presses in the buffer.
 fn Handheld.is_hold(self, rule: Rule, pressed_at: Int, count: Int) -> Bool? {
   if rule.hold is none { return false }
+  holds_at = pressed_at + @sample.hold_time_of(rule)
   var pressed = List<Text>()
-  for event in @buffer.filter(event => event.at < pressed_at + rule.hold_time) {
+  for event in @buffer.filter(event => event.at < holds_at) {
     if event.is_down {
       pressed.push(event.button)
       if rule.early is :press and pressed.size > count { return true }
@@ -143,7 +154,7 @@ fn Handheld.is_hold(self, rule: Rule, pressed_at: Int, count: Int) -> Bool? {
     }
   }
 
-  if @now >= pressed_at + rule.hold_time { true } else { none }
+  if @now >= holds_at { true } else { none }
 }
 
 fn Handheld.begin(edit self, buttons: [Text], act: Act, delay: Int) {

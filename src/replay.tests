@@ -210,6 +210,12 @@ test "a macro lets go of what it still holds when it ends" {
   expect received(scripted, "0 down b") == "0 down shift, 0 down w, 100 up w, 100 up shift"
 }
 
+test "a macro's line presses its keys in order, and releases them in reverse" {
+  lines = each("press ctrl+alt+c\nwait 5\nrelease ctrl+alt+c", "tap ctrl+alt+c for 5")
+  expect received("layer base\na = macro m\nmacro m\n{lines}\nwait 5", "0 down a")
+    == "0 down ctrl, 0 down alt, 0 down c, 5 up c, 5 up alt, 5 up ctrl"
+}
+
 test "a macro can't release a key that a button or another macro holds" {
   expect received(scripted, "0 down l, 5 down a, 90 up l")
     == "0 down shift, 5 down h, 15 up h, 25 down i, 25 up i, 90 up shift"
@@ -236,8 +242,11 @@ test "whatever is pressed, the game's events make sense, come in time and leave 
   seed: u64,
 ) {
   sample = samples.generate(seed)
-  longest_hold =
-    sample.rules.filter(rule => rule.hold is not none).map(rule => rule.hold_time).max() else 0
+  longest_hold = sample.rules
+      .filter(rule => rule.hold is not none)
+      .map(rule => sample.hold_time_of(rule))
+      .max()
+    else 0
   var down = Set<Text>(), now = 0
   for entry in replay_sample(sample).entries {
     expect entry.step.at >= now

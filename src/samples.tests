@@ -7,19 +7,25 @@ pub type Early = no | press | tap
 
 pub data Rule {
   layer: Int,
-  buttons: List<Text>,
+  buttons: List<Text>,  // In any order.
   act: Act,
   hold: Act?,
-  hold_time: Int,
+  after: Int?,  // Its own hold time.
   early: Early,
 }
 
-pub type MacroLine = press(Text) | release(Text) | wait(Int)
+pub type MacroLine =
+  | press(List<Text>)
+  | release(List<Text>)
+  | tap(keys: List<Text>, time: Int?)
+  | wait(Int)
+
 pub data Event { at: Int, is_down: Bool, button: Text }
 
 // Every button is up after the last event.
 pub data Sample {
   chord_time: Int,
+  hold_time: Int,
   rules: List<Rule>,
   macros: List<List<MacroLine>>,
   events: List<Event>,
@@ -34,16 +40,26 @@ pub fn generate(seed: u64) -> Sample {
   var rng = random.new(seed)
   Sample {
     chord_time: rng.below(8),
+    hold_time: rng.below(12),
     rules: random_rules(edit rng),
     macros: List.filled_by(macro_count, _ => random_macro(edit rng)),
     events: random_events(edit rng),
   }
 }
 
+pub fn Sample.hold_time_of(self, rule: Rule) -> Int { rule.after else @hold_time }
+
+pub fn Rule.binds(self, buttons: [Text]) -> Bool { @buttons.sorted() == buttons.sorted() }
+
 fn pick(edit rng: Rng, names: [Text], count: Int) -> List<Text> {
   var shuffled = copy names
   rng.shuffle(edit shuffled)
   shuffled.first_items(count)
+}
+
+// A time that a profile may leave out.
+fn optional_time(edit rng: Rng, limit: Int) -> Int? {
+  if rng.below(3) == 0 { none } else { rng.below(limit) }
 }
 
 fn random_act(edit rng: Rng, is_tap: Bool) -> Act {
@@ -52,7 +68,7 @@ fn random_act(edit rng: Rng, is_tap: Bool) -> Act {
     1 | 2 if not is_tap => :layer(rng.below(layer_count))
     3 => :macro(rng.below(macro_count))
     else => {
-      count = 1 + rng.below(2)
+      count = 1 + rng.below(3)
       :keys(pick(edit rng, all_keys, count))
     }
   }
@@ -63,8 +79,8 @@ fn random_rules(edit rng: Rng) -> List<Rule> {
   for layer in 0..layer_count {
     for _ in 0..if layer == 0 { 12 } else { 4 } {
       size = max(1, rng.below(4))
-      buttons = pick(edit rng, all_buttons, size).sorted()
-      if rules.any(rule => rule.layer == layer and rule.buttons == buttons) { continue }
+      buttons = pick(edit rng, all_buttons, size)
+      if rules.any(rule => rule.layer == layer and rule.binds(buttons)) { continue }
 
       hold: Act? = if rng.below(3) == 0 { random_act(edit rng, is_tap: false) } else { none }
       act = random_act(edit rng, is_tap: hold is not none)
@@ -73,7 +89,7 @@ fn random_rules(edit rng: Rng) -> List<Rule> {
         buttons,
         act,
         hold,
-        hold_time: rng.below(12),
+        after: optional_time(edit rng, 12),
         early: Early.all[rng.below(3)],
       })
     }
@@ -85,12 +101,17 @@ fn random_rules(edit rng: Rng) -> List<Rule> {
 fn random_macro(edit rng: Rng) -> List<MacroLine> {
   var script = List<MacroLine>(), held = Set<Text>()
   for _ in 0..rng.below(8) {
-    key = all_keys[rng.below(all_keys.size)]
-    if held.swap_remove(key) {
-      script.push(:release(key))
+    is_release = held.has(all_keys[rng.below(all_keys.size)])
+    count = 1 + rng.below(3)
+    keys = pick(edit rng, all_keys.filter(key => held.has(key) == is_release), count)
+    if is_release {
+      held.retain(key => not keys.has(key))
+      script.push(:release(keys))
+    } else if rng.below(3) == 0 {
+      script.push(:tap(keys, optional_time(edit rng, 10)))
     } else {
-      held.add(key)
-      script.push(:press(key))
+      held.extend(keys)
+      script.push(:press(keys))
     }
 
     if rng.below(2) == 0 { script.push(:wait(rng.below(10))) }
@@ -130,11 +151,12 @@ fn act_text(act: Act) -> Text {
 fn meaning_text(rule: Rule) -> Text {
   hold = rule.hold else return act_text(rule.act)
   early = if rule.early is :no { "" } else { "or {rule.early.name}" }
-  "tap {act_text(rule.act)} hold {act_text(hold)} after {rule.hold_time} {early}"
+  after = if rule.after is some(time) { "after {time}" } else { "" }
+  "tap {act_text(rule.act)} hold {act_text(hold)} {after} {early}"
 }
 
 pub fn Sample.profile_text(self) -> Text {
-  var text = "buttons {all_buttons.join(" ")}\nchord-time {@chord_time}\n"
+  var text = "buttons {all_buttons.join(" ")}\nchord-time {@chord_time}\nhold-time {@hold_time}\n"
   for layer in 0..layer_count {
     text.add("layer l{layer}\n")
     for rule in @rules {
@@ -148,8 +170,10 @@ pub fn Sample.profile_text(self) -> Text {
     text.add("macro m{number}\n")
     for line in script {
       text.add(match line {
-        :press(key) => "press {key}\n"
-        :release(key) => "release {key}\n"
+        :press(keys) => "press {keys.join("+")}\n"
+        :release(keys) => "release {keys.join("+")}\n"
+        :tap(keys, some(time)) => "tap {keys.join("+")} for {time}\n"
+        :tap(keys, none) => "tap {keys.join("+")}\n"
         :wait(time) => "wait {time}\n"
       })
     }
