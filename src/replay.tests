@@ -292,6 +292,6 @@ test "the game receives what a handheld with a real buffer would send" (seed: u6
       }
     }
 
-    expect sent == handheld.play(sample)
+    expect sent == handheld.play(sample).sent
   }
 }

@@ -1,11 +1,17 @@
+import ./handheld { Log, Row }
 import ./parser
+import ./samples { Sample }
 
-// Returns the rows of the full table, with single spaces between the columns.
+// Returns the table's rows, with single spaces between the columns, and the summary below them.
+fn printed(profile_text: Str, presses_text: Str, show_all: Bool) -> (List<Text>, Text) {
+  mapping = parser.parse(profile_text)
+  presses = recording.parse(presses_text, mapping.buttons)
+  (body, ending) = render(replay.run(mapping, presses), presses, show_all).cut_text("\n\n")
+  (body.lines()[1..].map(row => row.words().list().join(" ")), "{ending else ""}")
+}
+
 fn rows(profile_text: Str, inputs: Str) -> List<Text> {
-  mapping = parser.parse("buttons a b c l r\n{profile_text}")
-  presses = recording.parse(inputs.replace(",", "\n"), mapping.buttons)
-  (body, _) = render(replay.run(mapping, presses), presses, show_all: true).cut_text("\n\n")
-  body.lines()[1..].map(row => row.words().list().join(" "))
+  printed("buttons a b c l r\n{profile_text}", inputs.replace(",", "\n"), show_all: true).0
 }
 
 const dual = """
@@ -57,4 +63,62 @@ test "each run of a macro is named, and keeps the delay of its start" {
   ]
   expect rows("layer base\na = macro m\nmacro m\npress x\nwait 5", "0 down a")[1]
     == "5 up x 0 end of macro m (a at 0)"
+}
+
+test "an input says that it was buffered if it waited even 1 ms, and not otherwise" {
+  expect rows(dual, "0 down l, 29 down a, 30 up l")[1]
+    == "30 down x 1 a pressed in base; buffered until l was decided"
+  expect rows(dual, "0 down l, 30 down a, 30 up l")[1] == "30 down x 0 a pressed in base"
+  expect rows(dual, "0 down a, 5 down l, 29 up a, 30 up l")[2]
+    == "30 up x 1 a released, ending its press in base; buffered until l was decided"
+}
+
+test "a layer's release shows the layers that stay open, in their order" {
+  stacked = "layer base\na = layer p\nb = layer q\nc = layer r\nlayer p\nlayer q\nlayer r"
+  expect rows(stacked, "0 down c, 1 down a, 2 down b, 3 up c, 4 up b")[2..] == [
+    "2 (layers: base r p q) 0 b pressed in base",
+    "3 (layers: base p q) 0 c released, ending its press in base",
+    "4 (layers: base p) 0 b released, ending its press in base",
+  ]
+}
+
+// The spec doesn't say which of a key's other holders a row names.
+fn Row.wordings(self) -> List<Text> {
+  text = "{@at} {@event} {@delay} {@reason}"
+  if @other_holders.is_empty() { return [text] }
+  @other_holders.map(holder => "{text}; {holder} holds it too")
+}
+
+fn expected_summary(sample: Sample, log: Log) -> Text {
+  var text = if log.sent.size == 1 { "1 key event" } else { "{log.sent.size} key events" }
+  if log.sent.max_by(sent => sent.delay) is some(slowest) {
+    text.add(", delayed by at most {slowest.delay} ms")
+  }
+
+  text.add(".\n")
+  buttons = Map
+    .of(sample.events, event => (copy event.button, event.is_down))
+    .filter_map((button, is_down) => if is_down { some(copy button) } else { none })
+  if not buttons.is_empty() {
+    text.add("Buttons still down: {buttons.sorted().join(" ")}\n")
+  }
+
+  if log.keys_down.is_empty() { return text + "No key remains pressed.\n" }
+  text + "Keys still pressed: {log.keys_down.keys().sorted().join(" ")}\n"
+}
+
+test "every row, reason and summary is what a handheld with a real buffer would log" (seed: u64) {
+  for variation in 0..8 {
+    // Half of the recordings stop partway, with buttons still down.
+    var sample = samples.generate(seed *% 8 +% u64(variation))
+    if variation >= 4 { sample.events.truncate(sample.events.size * variation / 8) }
+    show_all = variation % 4 != 0
+
+    log = handheld.play(sample)
+    expected = log.rows.filter(row => show_all or not row.event.starts_with("("))
+    (table, ending) = printed(sample.profile_text(), sample.presses_text(), show_all)
+    expect table.size == expected.size
+    for index, row in expected { expect row.wordings().has(table[index]) }
+    expect ending == expected_summary(sample, log)
+  }
 }
