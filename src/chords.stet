@@ -65,6 +65,9 @@ pub fn decide(
   }
 
   claim result.at <= max(press.at, deadline)
+  claim if press.at <= deadline and every input in later { press.at <= input.at } {
+    press.at <= result.at
+  }
 
   var gathered: List<Button> = [press.button], found: Match? = none
   if possible.is_empty() { return Decision { found, at: press.at } }

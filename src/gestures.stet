@@ -5,12 +5,13 @@
 import ./chords
 import ./lines { Millis }
 import ./profile { Action, Binding, Profile, Stack }
-import ./recording { Button, Input }
+import ./recording { Button, Input, is_in_order }
 import ./tap_hold
 
 // A press or a chord whose meaning is known.
 pub data Gesture {
   buttons: List<Button>,
+  position: Size,  // Of its first press, among the inputs.
   pressed_at: Millis,
   chord_decided_at: Int,
   layer: Text? = none,  // Where its binding was found, if it has one.
@@ -23,25 +24,51 @@ pub fn Gesture.decided_at(self) -> Int {
   max(@chord_decided_at, decision.at)
 }
 
-// `down` has the buttons that went down before `press`, and `later` the inputs that follow it.
+// Its first press is the input that it names, and it's decided no sooner than that.
+pub spec fn Gesture.starts_in(self, inputs: [Input]) -> Bool {
+  press = inputs.get(@position) else return false
+  press.direction is :down
+    and @buttons.first() == press.button
+    and press.at == @pressed_at <= @chord_decided_at
+}
+
+pub spec fn Gesture.is_let_go_by(self, input: Input) -> Bool {
+  input.direction is :up and @buttons.has(input.button)
+}
+
+// It began among the first `count` inputs, and none of its buttons has come up in them since.
+pub spec fn Gesture.is_held_after(self, inputs: [Input], count: Int) -> Bool {
+  @position < count <= inputs.size and every i in @position..count { not @is_let_go_by(inputs[i]) }
+}
+
+// The input at `position` is the first release of any of its buttons.
+pub spec fn Gesture.ends_at(self, inputs: [Input], position: Int) -> Bool {
+  position < inputs.size and @is_held_after(inputs, position) and @is_let_go_by(inputs[position])
+}
+
+// Decides the press at `position`. `down` has the buttons that went down before it.
 pub fn decide(
   profile: Profile,
   stack: Stack,
   down: Set<Button>,
-  press: Input,
-  later: [Input],
+  inputs: [Input],
+  position: Size,
 ) -> Gesture {
-  claim result.buttons.first() == press.button
-  claim every member in result.buttons { member == press.button or not down.has(member) }
-  claim result.pressed_at == press.at
+  proved require position < inputs.size and inputs[position].direction is :down
+  proved require is_in_order(inputs)
+  claim result.starts_in(inputs) and result.position == position
+  claim every member in result.buttons { member == inputs[position].button or not down.has(member) }
   claim every limit: Int {
-    if profile.waits_at_most(limit) { result.decided_at() <= press.at + limit }
+    if profile.waits_at_most(limit) { result.decided_at() <= result.pressed_at + limit }
   }
 
+  press = inputs[position]
+  later = inputs[position + 1..]
   possible = chords.candidates(profile, stack, press.button, down)
   chord = chords.decide(possible, press, later, press.at + profile.chord_time)
   var gesture = Gesture {
     buttons: [press.button],
+    position,
     pressed_at: press.at,
     chord_decided_at: chord.at,
   }

@@ -15,13 +15,19 @@ pub spec fn is_down_after(inputs: [Input], button: Button) -> Bool {
   }
 }
 
+pub spec fn is_in_order(inputs: [Input]) -> Bool {
+  every later in 0..inputs.size {
+    every earlier in 0..later { inputs[earlier].at <= inputs[later].at }
+  }
+}
+
 // Each button goes down and up by turns, and starts up.
 pub type Recording {
   pub readonly inputs: List<Input> = [],
   pub readonly still_down: Set<Button> = Set(),
 }
   claim every button: Button { @still_down.has(button) == is_down_after(@inputs, button) }
-  claim every i in 1..@inputs.size { @inputs[i - 1].at <= @inputs[i].at }
+  claim is_in_order(@inputs)
 
 fn Recording.add(edit self, take input: Input, line: Line) {
   if @inputs.last() is some(last) and input.at < last.at {

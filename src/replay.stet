@@ -3,6 +3,7 @@ import ./gestures { Gesture }
 import ./keyboard { Key, Keyboard, Outcome }
 import ./profile { Profile }
 import ./recording { Recording }
+import ./rules
 import ./timeline { Step, Timeline, open_holds }
 
 // Only a step that changes a key has an outcome.
@@ -44,11 +45,18 @@ pub fn run(profile: Profile, recording: Recording) -> Replay {
     }
   }
 
+  // A delay is the time since the input that led to the event, and any wait has its true cause.
+  claim every gesture in result.gestures { gesture.starts_in(recording.inputs) }
+  claim every entry in result.entries {
+    rules.is_truthful(entry.step, recording.inputs, result.gestures)
+  }
+
   play(timeline.plan(profile, recording))
 }
 
 fn play(take planned: Timeline) -> Replay {
   claim result.entries.map(entry => entry.step) == old planned.steps
+  claim result.gestures == old planned.gestures
 
   claim every key: Key {
     every count in 0..=result.entries.size {

@@ -45,7 +45,7 @@ fn cause(step: Step, gesture: Gesture) -> Text {
       "{beginning(gesture)}, starting macro {name}{chord_wait(gesture)}"
     :pressed => beginning(gesture) + chord_wait(gesture)
     :macro_continued(offset) => "{offset} ms into {source_name(gesture)}"
-    :macro_ended => "end of {source_name(gesture)}"
+    :macro_ended(_) => "end of {source_name(gesture)}"
     :released(button) if gesture.buttons.size > 1 =>
       "{button} released, ending the {noun(gesture)} of {button_names(gesture)}{place(gesture)}"
     :released(button) => "{button} released, ending its {noun(gesture)}{place(gesture)}"

@@ -4,13 +4,21 @@ import ./keyboard { Key, Source, weight }
 import ./lines { Millis }
 import ./macros { Macro, Move, balance }
 import ./profile { Action, Profile, Stack }
-import ./recording { Button, Direction, Input, Recording, is_down_after }
+import ./recording { Button, Direction, Input, Recording, is_down_after, is_in_order }
+import ./rules
 
 pub type Change = key(Direction, Key) | layers(Stack) | nothing
-pub type Cause = pressed | released(Button) | macro_continued(offset: Millis) | macro_ended
+
+// An offset counts from the start of a macro's run.
+pub type Cause =
+  | pressed
+  | released(Button)
+  | macro_continued(offset: Millis)
+  | macro_ended(offset: Millis)
 
 pub data Step {
   at: Int,
+  input: Size,      // The position of the press or release that led to this.
   delay: Int,       // How long after its input this happens.
   behind: Source?,  // The earlier press that kept its input in the buffer, if one did.
   source: Source,
@@ -47,6 +55,7 @@ spec fn Held.holds_on(self, key: Key) -> Int {
 }
 
 type Planner {
+  inputs: [Input],
   base: Text,
   // The buffer has been handled up to this time. It's ahead of any input that had to wait.
   now: Int = 0,
@@ -73,6 +82,30 @@ spec fn Planner.owns_buttons(self) -> Bool {
   }
 }
 
+// The rest of these describe the planner once it has handled the first `count` inputs.
+spec fn Planner.holds_gestures(self, count: Int) -> Bool {
+  (every gesture in @gestures { gesture.position < count and gesture.starts_in(@inputs) })
+    and every held in @held {
+      0 <= held.source < @gestures.size
+        and @gestures[held.source].buttons == held.buttons
+        and @gestures[held.source].action == held.action
+        and @gestures[held.source].is_held_after(@inputs, count)
+    }
+}
+
+// If the next input has to wait, that's for `last_decided`.
+spec fn Planner.knows_blocker(self, count: Int) -> Bool {
+  if 0 <= count < @inputs.size and @now > @inputs[count].at {
+    @last_decided is some(source)
+      and 0 <= source < @gestures.size
+      and @gestures[source].decided_at() == @now
+  }
+}
+
+spec fn Planner.is_truthful(self) -> Bool {
+  every step in @steps { rules.is_truthful(step, @inputs, @gestures) }
+}
+
 pub fn plan(profile: Profile, recording: Recording) -> Timeline {
   claim if recording.still_down.is_empty() {
     every key: Key { open_holds(result.steps, key) == 0 }
@@ -83,9 +116,16 @@ pub fn plan(profile: Profile, recording: Recording) -> Timeline {
     if profile.waits_at_most(limit) { delays_at_most(result.steps, limit) }
   }
 
-  var planner = Planner { base: profile.base }
+  claim every gesture in result.gestures { gesture.starts_in(recording.inputs) }
+  claim every step in result.steps { rules.is_truthful(step, recording.inputs, result.gestures) }
+
+  var planner = Planner { inputs: recording.inputs, base: profile.base }
   for index, input in recording.inputs {
     invariant planner.is_balanced() and planner.owns_buttons()
+    invariant planner.inputs == recording.inputs
+    invariant planner.holds_gestures(index)
+      and planner.knows_blocker(index)
+      and planner.is_truthful()
     invariant every held in planner.held {
       held.buttons.first() is some(first) and is_down_after(recording.inputs[..index], first)
     }
@@ -99,14 +139,11 @@ pub fn plan(profile: Profile, recording: Recording) -> Timeline {
 
     match input.direction {
       :down if planner.down.has(input.button) => {}  // It has already joined a chord.
-      :down => {
-        later = recording.inputs[index + 1..]
-        planner.begin(
-          profile,
-          gestures.decide(profile, planner.stack(), planner.down, input, later),
-        )
-      }
-      :up => planner.release(input)
+      :down => planner.begin(
+        profile,
+        gestures.decide(profile, planner.stack(), planner.down, recording.inputs, index),
+      )
+      :up => planner.release(index)
     }
   }
 
@@ -134,25 +171,26 @@ fn Planner.stack(self) -> Stack {
 }
 
 // An input takes effect once it's ready and those before it have. Returns a step for that moment.
-fn Planner.advance(
-  edit self,
-  source: Source,
-  cause: Cause,
-  input_at: Millis,
-  ready_at: Int,
-) -> Step {
+fn Planner.advance(edit self, source: Source, cause: Cause, input: Size, ready_at: Int) -> Step {
   behind = if ready_at < @now { @last_decided } else { none }
   if ready_at > @now {
     @now = ready_at
     @last_decided = source
   }
 
-  Step { at: @now, delay: @now - input_at, behind, source, cause }
+  Step { at: @now, input, delay: @now - @inputs[input].at, behind, source, cause }
 }
 
 fn Planner.begin(edit self, profile: Profile, take gesture: Gesture) {
   proved require @is_balanced() and @owns_buttons()
   proved require every button in gesture.buttons { not @down.has(button) }
+  proved require is_in_order(@inputs) and gesture.starts_in(@inputs)
+  proved require @holds_gestures(gesture.position)
+    and @knows_blocker(gesture.position)
+    and @is_truthful()
+  claim @holds_gestures(old gesture.position + 1)
+    and @knows_blocker(old gesture.position + 1)
+    and @is_truthful()
   claim @is_balanced() and @owns_buttons()
   claim @held
     == old @held + [
@@ -168,7 +206,7 @@ fn Planner.begin(edit self, profile: Profile, take gesture: Gesture) {
     are_moves(@steps[old @steps.size..], old @gestures.size, :down, keys)
   }
 
-  step = @advance(@gestures.size, :pressed, gesture.pressed_at, ready_at: gesture.decided_at())
+  step = @advance(@gestures.size, :pressed, gesture.position, ready_at: gesture.decided_at())
   @down.extend(gesture.buttons)
   @held.push(Held { source: step.source, buttons: gesture.buttons, action: gesture.action })
   match gesture.action {
@@ -181,9 +219,19 @@ fn Planner.begin(edit self, profile: Profile, take gesture: Gesture) {
   @gestures.push(gesture)
 }
 
+// It's `start` again, but for its change and how far into a macro it is.
+spec fn Step.continues(self, start: Step) -> Bool {
+  @input == start.input
+    and @source == start.source
+    and @delay == start.delay
+    and @behind == start.behind
+    and @cause is not :released(_)
+    and @at == start.at + rules.offset(@cause)
+}
+
 fn Planner.schedule(edit self, macro: Macro, start: Step) {
   claim every key: Key { open_holds(@steps, key) == open_holds(old @steps, key) }
-  claim every step in @steps { (old @steps).has(step) or step.delay == start.delay }
+  claim every step in @steps { (old @steps).has(step) or step.continues(start) }
 
   for done, move in macro.moves {
     invariant every key: Key {
@@ -200,29 +248,37 @@ fn Planner.schedule(edit self, macro: Macro, start: Step) {
 }
 
 fn cause_of(move: Move) -> Cause {
-  if move.is_cleanup { return :macro_ended }
+  if move.is_cleanup { return :macro_ended(move.offset) }
   if move.offset == 0 { :pressed } else { :macro_continued(move.offset) }
 }
 
 // A chord ends with the first of its buttons to come up, so the others find nothing to undo.
-fn Planner.release(edit self, input: Input) {
+fn Planner.release(edit self, position: Size) {
+  proved require position < @inputs.size
+    and @inputs[position].direction is :up
+    and is_in_order(@inputs)
+  proved require @holds_gestures(position) and @knows_blocker(position) and @is_truthful()
+  claim @holds_gestures(position + 1) and @knows_blocker(position + 1) and @is_truthful()
   proved require @is_balanced() and @owns_buttons()
   claim @is_balanced() and @owns_buttons()
-  claim @now <= max(old @now, input.at)
-  claim every step in @steps { (old @steps).has(step) or step.delay == @now - input.at }
+  claim @now <= max(old @now, @inputs[position].at)
+  claim every step in @steps {
+    (old @steps).has(step) or step.delay == @now - @inputs[position].at
+  }
 
   // It ends the press that this button is in, and no other, and lets go of that press's own keys.
-  claim @held == (old @held).filter(held => not held.buttons.has(input.button))
+  claim @held == (old @held).filter(held => not held.buttons.has(@inputs[position].button))
   claim every ended in old @held {
-    if ended.buttons.has(input.button) and ended.action is :keys(keys) {
+    if ended.buttons.has(@inputs[position].button) and ended.action is :keys(keys) {
       are_moves(@steps[old @steps.size..], ended.source, :up, keys.reversed())
     }
   }
 
+  input = @inputs[position]
   @down.swap_remove(input.button)
-  position = @held.find_where(held => held.buttons.has(input.button)) else return
-  ended = @held.remove(position)
-  step = @advance(ended.source, :released(input.button), input.at, ready_at: input.at)
+  slot = @held.find_where(held => held.buttons.has(input.button)) else return
+  ended = @held.remove(slot)
+  step = @advance(ended.source, :released(input.button), position, ready_at: input.at)
   match ended.action {
     :layer(_) => @steps.push(Step { ..step, change: :layers(@stack()) })
     :macro(_) | :nothing => {}  // A macro runs to its end, and lets go of its own keys.
