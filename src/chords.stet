@@ -1,6 +1,6 @@
 // Decides whether a press begins a chord.
 import ./profile { Binding, Profile, Stack }
-import ./recording { Button, Input }
+import ./recording { Button, Input, presses }
 
 pub data Candidate { buttons: [Button], binding: read Binding }
 
@@ -51,6 +51,10 @@ spec fn is_drawn_from(buttons: [Button], first: Button, chords: [Candidate]) -> 
   }
 }
 
+pub spec fn are_distinct(buttons: [Button]) -> Bool {
+  every i, button in buttons { not buttons[..i].has(button) }
+}
+
 // Gathers the presses that follow for as long as they could make a chord, and takes the longest
 // one that they completed.
 pub fn decide(
@@ -64,6 +68,13 @@ pub fn decide(
     any chord in old possible { chord.binding == found.binding }
   }
 
+  // A chord takes the presses that come next, and skips none.
+  claim if result.found is some(found) {
+    found.used <= later.size
+      and found.buttons == [press.button] + presses(later[..found.used])
+      and are_distinct(found.buttons)
+  }
+
   claim result.at <= max(press.at, deadline)
   claim if press.at <= deadline and every input in later { press.at <= input.at } {
     press.at <= result.at
@@ -75,6 +86,7 @@ pub fn decide(
   for index, input in later {
     invariant every chord in possible { (old possible).has(chord) }
     invariant is_drawn_from(gathered, press.button, old possible)
+    invariant gathered == [press.button] + presses(later[..index]) and are_distinct(gathered)
 
     if input.at >= deadline { break }
     if gathered.has(input.button) { return Decision { found, at: input.at } }  // It came up.

@@ -5,7 +5,7 @@
 import ./chords
 import ./lines { Millis }
 import ./profile { Action, Binding, Profile, Stack }
-import ./recording { Button, Input, is_in_order }
+import ./recording { Button, Input, is_in_order, presses }
 import ./tap_hold
 
 // A press or a chord whose meaning is known.
@@ -58,6 +58,8 @@ pub fn decide(
   proved require is_in_order(inputs)
   claim result.starts_in(inputs) and result.position == position
   claim every member in result.buttons { member == inputs[position].button or not down.has(member) }
+  claim result.buttons.is_prefix_of(presses(inputs[position..]))
+    and chords.are_distinct(result.buttons)
   claim every limit: Int {
     if profile.waits_at_most(limit) { result.decided_at() <= result.pressed_at + limit }
   }

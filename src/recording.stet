@@ -22,12 +22,23 @@ pub spec fn is_in_order(inputs: [Input]) -> Bool {
 }
 
 // Each button goes down and up by turns, and starts up.
+pub spec fn takes_turns(inputs: [Input]) -> Bool {
+  every i, input in inputs {
+    (input.direction is :up) == is_down_after(inputs[..i], input.button)
+  }
+}
+
+// The buttons that these inputs press, in order.
+pub spec fn presses(inputs: [Input]) -> [Button] {
+  inputs.filter(input => input.direction is :down).map(input => input.button)
+}
+
 pub type Recording {
   pub readonly inputs: List<Input> = [],
   pub readonly still_down: Set<Button> = Set(),
 }
   claim every button: Button { @still_down.has(button) == is_down_after(@inputs, button) }
-  claim is_in_order(@inputs)
+  claim is_in_order(@inputs) and takes_turns(@inputs)
 
 fn Recording.add(edit self, take input: Input, line: Line) {
   if @inputs.last() is some(last) and input.at < last.at {

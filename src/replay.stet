@@ -2,7 +2,7 @@
 import ./gestures { Gesture }
 import ./keyboard { Key, Keyboard, Outcome }
 import ./profile { Profile }
-import ./recording { Recording }
+import ./recording { Recording, presses }
 import ./rules
 import ./timeline { Step, Timeline, open_holds }
 
@@ -49,6 +49,12 @@ pub fn run(profile: Profile, recording: Recording) -> Replay {
   claim every gesture in result.gestures { gesture.starts_in(recording.inputs) }
   claim every entry in result.entries {
     rules.is_truthful(entry.step, recording.inputs, result.gestures)
+  }
+
+  // No press is lost, repeated or reordered, and inputs take effect in the order that they came.
+  claim rules.buttons_of(result.gestures) == presses(recording.inputs)
+  claim every j, later in result.entries {
+    every earlier in result.entries[..j] { rules.may_precede(earlier.step, later.step) }
   }
 
   play(timeline.plan(profile, recording))

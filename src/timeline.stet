@@ -4,7 +4,10 @@ import ./keyboard { Key, Source, weight }
 import ./lines { Millis }
 import ./macros { Macro, Move, balance }
 import ./profile { Action, Profile, Stack }
-import ./recording { Button, Direction, Input, Recording, is_down_after, is_in_order }
+import ./recording {
+  Button, Direction, Input, Recording, is_down_after, is_in_order, presses, takes_turns,
+}
+import ./chords
 import ./rules
 
 pub type Change = key(Direction, Key) | layers(Stack) | nothing
@@ -106,6 +109,27 @@ spec fn Planner.is_truthful(self) -> Bool {
   every step in @steps { rules.is_truthful(step, @inputs, @gestures) }
 }
 
+// Inputs take effect in the order that they came, and none is ahead of `now`.
+spec fn Planner.is_queued(self) -> Bool {
+  every j, later in @steps {
+    rules.handled_at(later) <= @now and every i in 0..j {
+      @steps[i].input <= later.input and rules.handled_at(@steps[i]) <= rules.handled_at(later)
+    }
+  }
+}
+
+// Every press so far is in a gesture, and so are `joined`, which come next and are part of a chord.
+spec fn Planner.has_taken(self, count: Int, joined: [Button]) -> Bool {
+  0 <= count <= @inputs.size
+    and rules.buttons_of(@gestures) == presses(@inputs[..count]) + joined
+    and joined.is_prefix_of(presses(@inputs[count..]))
+    and chords.are_distinct(joined)
+    and (every button in joined { not is_down_after(@inputs[..count], button) })
+    and every button: Button {
+      @down.has(button) == (is_down_after(@inputs[..count], button) or joined.has(button))
+    }
+}
+
 pub fn plan(profile: Profile, recording: Recording) -> Timeline {
   claim if recording.still_down.is_empty() {
     every key: Key { open_holds(result.steps, key) == 0 }
@@ -118,10 +142,18 @@ pub fn plan(profile: Profile, recording: Recording) -> Timeline {
 
   claim every gesture in result.gestures { gesture.starts_in(recording.inputs) }
   claim every step in result.steps { rules.is_truthful(step, recording.inputs, result.gestures) }
+  claim rules.buttons_of(result.gestures) == presses(recording.inputs)
+  claim every j, later in result.steps {
+    every earlier in result.steps[..j] { rules.may_precede(earlier, later) }
+  }
 
+  spec var joined: [Button] = []
   var planner = Planner { inputs: recording.inputs, base: profile.base }
   for index, input in recording.inputs {
     invariant planner.is_balanced() and planner.owns_buttons()
+    invariant planner.has_taken(index, joined)
+    invariant planner.is_queued()
+    invariant every step in planner.steps { step.input < index }
     invariant planner.inputs == recording.inputs
     invariant planner.holds_gestures(index)
       and planner.knows_blocker(index)
@@ -138,11 +170,14 @@ pub fn plan(profile: Profile, recording: Recording) -> Timeline {
     }
 
     match input.direction {
-      :down if planner.down.has(input.button) => {}  // It has already joined a chord.
-      :down => planner.begin(
-        profile,
-        gestures.decide(profile, planner.stack(), planner.down, recording.inputs, index),
-      )
+      :down if planner.down.has(input.button) => {  // It has already joined a chord.
+        spec joined = joined[1..]
+      }
+      :down => {
+        gesture = gestures.decide(profile, planner.stack(), planner.down, recording.inputs, index)
+        spec joined = gesture.buttons[1..]
+        planner.begin(profile, gesture)
+      }
       :up => planner.release(index)
     }
   }
@@ -197,6 +232,13 @@ fn Planner.begin(edit self, profile: Profile, take gesture: Gesture) {
       Held { source: old @gestures.size, buttons: old gesture.buttons, action: old gesture.action },
     ]
 
+  proved require @is_queued() and every step in @steps { step.input < gesture.position }
+  claim @is_queued() and every step in @steps { step.input <= old gesture.position }
+  claim @gestures == old @gestures + [old gesture]
+  claim every button: Button {
+    @down.has(button) == ((old @down).has(button) or (old gesture.buttons).has(button))
+  }
+
   claim @now == max(old @now, (old gesture).decided_at())
   claim every step in @steps {
     (old @steps).has(step) or step.delay == @now - old gesture.pressed_at
@@ -231,7 +273,8 @@ spec fn Step.continues(self, start: Step) -> Bool {
 
 fn Planner.schedule(edit self, macro: Macro, start: Step) {
   claim every key: Key { open_holds(@steps, key) == open_holds(old @steps, key) }
-  claim every step in @steps { (old @steps).has(step) or step.continues(start) }
+  claim (old @steps).is_prefix_of(@steps)
+  claim every i in old @steps.size..@steps.size { @steps[i].continues(start) }
 
   for done, move in macro.moves {
     invariant every key: Key {
@@ -261,6 +304,12 @@ fn Planner.release(edit self, position: Size) {
   claim @holds_gestures(position + 1) and @knows_blocker(position + 1) and @is_truthful()
   proved require @is_balanced() and @owns_buttons()
   claim @is_balanced() and @owns_buttons()
+  proved require @is_queued() and every step in @steps { step.input < position }
+  claim @is_queued() and every step in @steps { step.input <= position }
+  claim every button: Button {
+    @down.has(button) == ((old @down).has(button) and button != @inputs[position].button)
+  }
+
   claim @now <= max(old @now, @inputs[position].at)
   claim every step in @steps {
     (old @steps).has(step) or step.delay == @now - @inputs[position].at
