@@ -15,12 +15,20 @@ pub spec fn balance(moves: [Move], key: Key) -> Int {
   moves.sum(move => if move.key == key { weight(move.direction) } else { 0 })
 }
 
+pub spec fn are_in_order(moves: [Move]) -> Bool {
+  every later in 0..moves.size {
+    every earlier in 0..later { moves[earlier].offset <= moves[later].offset }
+  }
+}
+
 pub type Macro { pub readonly moves: List<Move> }
   claim every key: Key { balance(@moves, key) == 0 }
+  claim are_in_order(@moves)
 
 // A macro that's still being read. A mistake is reported against the given line.
 pub type Draft { moves: List<Move> = [], held: List<Key> = [], length: Millis = 0 }
   claim every key: Key { balance(@moves, key) == @held.count(held => held == key) }
+  claim are_in_order(@moves) and every move in @moves { move.offset <= @length }
 
 pub fn Draft.new() -> Draft { Draft {} }
 

@@ -11,6 +11,8 @@ pub data Entry { step: Step, outcome: Outcome? }
 
 pub data Replay { gestures: List<Gesture>, entries: List<Entry>, keys_down: List<Key> }
 
+pub spec fn Replay.steps(self) -> [Step] { @entries.map(entry => entry.step) }
+
 pub fn Entry.is_sent(self) -> Bool { @outcome is some(:sent) }
 
 // How many more times the game has seen `key` go down than come up.
@@ -27,6 +29,13 @@ pub fn run(profile: Profile, recording: Recording) -> Replay {
   // Once all buttons are up, nothing remains pressed.
   claim if recording.still_down.is_empty() {
     result.keys_down.is_empty() and every key: Key { seen_down(result.entries, key) == 0 }
+  }
+
+  // The game has a key down exactly while some source holds it.
+  claim every key: Key {
+    every count in 0..=result.entries.size {
+      mirrors(result.entries[..count], result.steps()[..count], key)
+    }
   }
 
   // The game sees each key go down and up by turns, and time never runs backward.
@@ -57,11 +66,20 @@ pub fn run(profile: Profile, recording: Recording) -> Replay {
     every earlier in result.entries[..j] { rules.may_precede(earlier.step, later.step) }
   }
 
+  // A press does what its gesture means, and its release undoes that, whatever has happened since.
+  claim rules.presses_begin(result.steps(), result.gestures, profile)
+  claim rules.releases_undo(
+    result.steps(),
+    result.gestures,
+    recording.inputs,
+    recording.inputs.size,
+  )
+
   play(timeline.plan(profile, recording))
 }
 
 fn play(take planned: Timeline) -> Replay {
-  claim result.entries.map(entry => entry.step) == old planned.steps
+  claim result.steps() == old planned.steps
   claim result.gestures == old planned.gestures
 
   claim every key: Key {
@@ -70,6 +88,7 @@ fn play(take planned: Timeline) -> Replay {
     }
   }
 
+  claim every key: Key { mirrors(result.entries, old planned.steps, key) }
   claim every key: Key {
     result.keys_down.has(key) == (seen_down(result.entries, key) == 1)
   }

@@ -1,6 +1,9 @@
 // What a timeline has to say of its recording. The claims on `replay.run` are made of these.
 import ./gestures { Gesture }
-import ./recording { Button, Input }
+import ./keyboard { Key, Source }
+import ./macros { Move }
+import ./profile { Action, Profile }
+import ./recording { Button, Direction, Input }
 import ./timeline { Cause, Step }
 
 // How long after its input took effect a step comes. Only a macro goes on after that.
@@ -45,4 +48,61 @@ pub spec fn is_truthful(step: Step, inputs: [Input], gestures: [Gesture]) -> Boo
   }
 
   names_its_input and names_its_wait and step.delay == handled_at(step) - input.at >= 0
+}
+
+// What the input at `position` led to.
+pub spec fn steps_of(steps: [Step], position: Int) -> [Step] {
+  steps.filter(step => step.input == position)
+}
+
+// These steps are one source moving these keys, in order, and nothing else.
+pub spec fn are_moves(steps: [Step], source: Source, direction: Direction, keys: [Key]) -> Bool {
+  steps.size == keys.size and every i, step in steps {
+    step.source == source and step.change == :key(direction, keys[i])
+  }
+}
+
+// These steps are one source making all of a macro's moves, each at its own time.
+pub spec fn are_run(steps: [Step], source: Source, moves: [Move]) -> Bool {
+  steps.size == moves.size and every i, step in steps {
+    step.source == source
+      and step.change == :key(moves[i].direction, moves[i].key)
+      and offset(step.cause) == moves[i].offset
+  }
+}
+
+pub spec fn begins(steps: [Step], source: Source, action: Action, profile: Profile) -> Bool {
+  match action {
+    :keys(keys) => are_moves(steps, source, :down, keys)
+    :layer(_) => steps is [step] and step.source == source and step.change is :layers(_)
+    :macro(name) => profile.macros.get(name) is some(macro) and are_run(steps, source, macro.moves)
+    :nothing => steps is [step] and step.source == source and step.change is :nothing
+  }
+}
+
+pub spec fn undoes(steps: [Step], source: Source, action: Action) -> Bool {
+  match action {
+    :keys(keys) => are_moves(steps, source, :up, keys.reversed())
+    :layer(_) => steps is [step] and step.source == source and step.change is :layers(_)
+    :macro(_) | :nothing => steps.is_empty()
+  }
+}
+
+// Each press leads to just what its gesture means.
+pub spec fn presses_begin(steps: [Step], gestures: [Gesture], profile: Profile) -> Bool {
+  every source, gesture in gestures {
+    begins(steps_of(steps, gesture.position), source, gesture.action, profile)
+  }
+}
+
+// Among the first `count` inputs, the first release of a gesture's buttons leads to just the
+// reverse.
+pub spec fn releases_undo(steps: [Step], gestures: [Gesture], inputs: [Input], count: Int) -> Bool {
+  every source, gesture in gestures {
+    every position in 0..count {
+      if gesture.ends_at(inputs, position) {
+        undoes(steps_of(steps, position), source, gesture.action)
+      }
+    }
+  }
 }

@@ -1,4 +1,7 @@
 // Works through the inputs in order, and lists what each source does and when.
+part proofs/weaving
+
+import ./chords
 import ./gestures { Gesture }
 import ./keyboard { Key, Source, weight }
 import ./lines { Millis }
@@ -7,7 +10,6 @@ import ./profile { Action, Profile, Stack }
 import ./recording {
   Button, Direction, Input, Recording, is_down_after, is_in_order, presses, takes_turns,
 }
-import ./chords
 import ./rules
 
 pub type Change = key(Direction, Key) | layers(Stack) | nothing
@@ -41,13 +43,6 @@ pub spec fn open_holds(steps: [Step], key: Key) -> Int { steps.sum(step => step.
 
 pub spec fn delays_at_most(steps: [Step], limit: Int) -> Bool {
   every step in steps { step.delay <= limit }
-}
-
-// These steps are one source moving these keys, in order, and nothing else.
-spec fn are_moves(steps: [Step], source: Source, direction: Direction, keys: [Key]) -> Bool {
-  steps.size == keys.size and every i, step in steps {
-    step.source == source and step.change == :key(direction, keys[i])
-  }
 }
 
 // What a press began. Its release undoes this, and never looks at the profile again.
@@ -96,6 +91,14 @@ spec fn Planner.holds_gestures(self, count: Int) -> Bool {
     }
 }
 
+spec fn Planner.forgets_none(self, count: Int) -> Bool {
+  every source, gesture in @gestures {
+    if gesture.is_held_after(@inputs, count) {
+      any held in @held { held.source == source }
+    }
+  }
+}
+
 // If the next input has to wait, that's for `last_decided`.
 spec fn Planner.knows_blocker(self, count: Int) -> Bool {
   if 0 <= count < @inputs.size and @now > @inputs[count].at {
@@ -116,6 +119,12 @@ spec fn Planner.is_queued(self) -> Bool {
       @steps[i].input <= later.input and rules.handled_at(@steps[i]) <= rules.handled_at(later)
     }
   }
+}
+
+// The steps are `before`, and then some that the input at `position` led to.
+spec fn Planner.has_added(self, before: [Step], position: Int) -> Bool {
+  before.is_prefix_of(@steps)
+    and every i in before.size..@steps.size { @steps[i].input == position }
 }
 
 // Every press so far is in a gesture, and so are `joined`, which come next and are part of a chord.
@@ -147,12 +156,18 @@ pub fn plan(profile: Profile, recording: Recording) -> Timeline {
     every earlier in result.steps[..j] { rules.may_precede(earlier, later) }
   }
 
+  claim rules.presses_begin(result.steps, result.gestures, profile)
+  claim rules.releases_undo(result.steps, result.gestures, recording.inputs, recording.inputs.size)
+
   spec var joined: [Button] = []
   var planner = Planner { inputs: recording.inputs, base: profile.base }
   for index, input in recording.inputs {
     invariant planner.is_balanced() and planner.owns_buttons()
     invariant planner.has_taken(index, joined)
-    invariant planner.is_queued()
+    invariant planner.is_queued() and has_each_input_in_order(planner.steps)
+    invariant planner.forgets_none(index)
+    invariant rules.presses_begin(planner.steps, planner.gestures, profile)
+    invariant rules.releases_undo(planner.steps, planner.gestures, recording.inputs, index)
     invariant every step in planner.steps { step.input < index }
     invariant planner.inputs == recording.inputs
     invariant planner.holds_gestures(index)
@@ -190,6 +205,12 @@ pub fn plan(profile: Profile, recording: Recording) -> Timeline {
   planner.steps.sort_by_int(step => step.at)
   prove every key: Key { open_holds(planner.steps, key) == open_holds(unsorted, key) } by {
     permutation_sum(planner.steps, unsorted, step => step.effect_on(key))
+  }
+
+  prove every position: Int {
+    rules.steps_of(planner.steps, position) == rules.steps_of(unsorted, position)
+  } by {
+    sort_keeps_each_input(planner.steps, unsorted, position)
   }
 
   Timeline { gestures: planner.gestures, steps: planner.steps }
@@ -244,9 +265,10 @@ fn Planner.begin(edit self, profile: Profile, take gesture: Gesture) {
     (old @steps).has(step) or step.delay == @now - old gesture.pressed_at
   }
 
-  claim if old gesture.action is :keys(keys) {
-    are_moves(@steps[old @steps.size..], old @gestures.size, :down, keys)
-  }
+  proved require has_each_input_in_order(@steps)
+  claim has_each_input_in_order(@steps)
+  claim @has_added(old @steps, old gesture.position)
+  claim rules.begins(@steps[old @steps.size..], old @gestures.size, old gesture.action, profile)
 
   step = @advance(@gestures.size, :pressed, gesture.position, ready_at: gesture.decided_at())
   @down.extend(gesture.buttons)
@@ -275,6 +297,7 @@ fn Planner.schedule(edit self, macro: Macro, start: Step) {
   claim every key: Key { open_holds(@steps, key) == open_holds(old @steps, key) }
   claim (old @steps).is_prefix_of(@steps)
   claim every i in old @steps.size..@steps.size { @steps[i].continues(start) }
+  claim rules.are_run(@steps[old @steps.size..], start.source, macro.moves)
 
   for done, move in macro.moves {
     invariant every key: Key {
@@ -318,10 +341,14 @@ fn Planner.release(edit self, position: Size) {
   // It ends the press that this button is in, and no other, and lets go of that press's own keys.
   claim @held == (old @held).filter(held => not held.buttons.has(@inputs[position].button))
   claim every ended in old @held {
-    if ended.buttons.has(@inputs[position].button) and ended.action is :keys(keys) {
-      are_moves(@steps[old @steps.size..], ended.source, :up, keys.reversed())
+    if ended.buttons.has(@inputs[position].button) {
+      rules.undoes(@steps[old @steps.size..], ended.source, ended.action)
     }
   }
+
+  proved require has_each_input_in_order(@steps)
+  claim has_each_input_in_order(@steps)
+  claim @has_added(old @steps, position)
 
   input = @inputs[position]
   @down.swap_remove(input.button)

@@ -1,0 +1,79 @@
+// Shows that sorting the steps by time leaves each input's own steps in their order. A list has
+// only one stable sort, so it's enough to show that of an insertion sort.
+part of timeline
+
+spec fn is_sooner(first: Step, second: Step) -> Bool { first.at < second.at }
+
+spec fn has_each_input_in_order(steps: [Step]) -> Bool {
+  every j, later in steps {
+    every i in 0..j {
+      if steps[i].input == later.input { steps[i].at <= later.at }
+    }
+  }
+}
+
+proof fn sort_keeps_each_input(sorted: [Step], steps: [Step], position: Int) {
+  require has_each_input_in_order(steps)
+  require sorted.sorted(is_sooner), keeps_ties(sorted, steps, is_sooner)
+  claim rules.steps_of(sorted, position) == rules.steps_of(steps, position)
+
+  insertion_is_stable_sort(steps)
+  insertion_keeps_each_input(steps, position)
+  keeps_ties_by_indexes(insertion_sort(steps), steps, origins(steps), is_sooner)
+  stable_sorts_agree(sorted, insertion_sort(steps), steps, is_sooner)
+}
+
+spec fn insertion_point(steps: [Step], at: Int) -> Int {
+  claim 0 <= result <= steps.size
+  claim every i in 0..result { steps[i].at <= at }
+  claim if result < steps.size { steps[result].at > at }
+
+  steps.find_where(step => step.at > at) else steps.size
+}
+
+spec fn insertion_sort(steps: [Step]) -> [Step] {
+  claim result.size == steps.size
+
+  last = steps.last() else return []
+  rest = insertion_sort(steps[..steps.size - 1])
+  cut = insertion_point(rest, last.at)
+  rest[..cut] + [last] + rest[cut..]
+}
+
+// Where in `steps` each item of `insertion_sort(steps)` came from.
+spec fn origins(steps: [Step]) -> [Int] {
+  claim result.size == steps.size
+
+  last = steps.last() else return []
+  rest = origins(steps[..steps.size - 1])
+  cut = insertion_point(insertion_sort(steps[..steps.size - 1]), last.at)
+  rest[..cut] + [steps.size - 1] + rest[cut..]
+}
+
+proof fn insertion_is_stable_sort(steps: [Step]) {
+  claim insertion_sort(steps).sorted(is_sooner)
+  claim is_gathered(insertion_sort(steps), steps, origins(steps))
+  claim every j in 0..steps.size {
+    every i in 0..j {
+      origins(steps)[i] < origins(steps)[j]
+        or is_sooner(insertion_sort(steps)[i], insertion_sort(steps)[j])
+    }
+  }
+
+  if steps.size > 0 { insertion_is_stable_sort(steps[..steps.size - 1]) }
+}
+
+proof fn insertion_keeps_each_input(steps: [Step], position: Int) {
+  require has_each_input_in_order(steps)
+  claim rules.steps_of(insertion_sort(steps), position) == rules.steps_of(steps, position)
+
+  if steps.last() is some(last) {
+    rest = steps[..steps.size - 1]
+    insertion_keeps_each_input(rest, position)
+    insertion_is_stable_sort(rest)
+
+    // The last step only passes those of other inputs.
+    passed = insertion_sort(rest)[insertion_point(insertion_sort(rest), last.at)..]
+    filter_none(passed, step => step.input == last.input)
+  }
+}
