@@ -38,7 +38,8 @@ pub spec fn Gesture.is_let_go_by(self, input: Input) -> Bool {
 
 // It began among the first `count` inputs, and none of its buttons has come up in them since.
 pub spec fn Gesture.is_held_after(self, inputs: [Input], count: Int) -> Bool {
-  @position < count <= inputs.size and every i in @position..count { not @is_let_go_by(inputs[i]) }
+  0 <= @position < count <= inputs.size
+    and every i in @position..count { not @is_let_go_by(inputs[i]) }
 }
 
 // The input at `position` is the first release of any of its buttons.

@@ -75,6 +75,9 @@ pub fn run(profile: Profile, recording: Recording) -> Replay {
     recording.inputs.size,
   )
 
+  // A release closes the layer that its own press opened, and leaves the others in their order.
+  claim rules.show_open_layers(result.steps(), result.gestures, recording.inputs, profile.base)
+
   play(timeline.plan(profile, recording))
 }
 

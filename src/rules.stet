@@ -106,3 +106,28 @@ pub spec fn releases_undo(steps: [Step], gestures: [Gesture], inputs: [Input], c
     }
   }
 }
+
+pub spec fn layer_of(action: Action) -> Text? {
+  if action is :layer(name) { some(name) } else { none }
+}
+
+// The layers above the base after `count` inputs. Each is there from its press until its release,
+// and they're in the order of their presses.
+pub spec fn open_layers(gestures: [Gesture], inputs: [Input], count: Int) -> [Text] {
+  gestures
+    .filter(gesture => gesture.is_held_after(inputs, count))
+    .filter_map(gesture => layer_of(gesture.action))
+}
+
+pub spec fn show_open_layers(
+  steps: [Step],
+  gestures: [Gesture],
+  inputs: [Input],
+  base: Text,
+) -> Bool {
+  every step in steps {
+    if step.change is :layers(stack) {
+      stack == [base] + open_layers(gestures, inputs, step.input + 1)
+    }
+  }
+}

@@ -1,5 +1,5 @@
 // Works through the inputs in order, and lists what each source does and when.
-part proofs/weaving
+part proofs/stack, proofs/weaving
 
 import ./chords
 import ./gestures { Gesture }
@@ -91,14 +91,6 @@ spec fn Planner.holds_gestures(self, count: Int) -> Bool {
     }
 }
 
-spec fn Planner.forgets_none(self, count: Int) -> Bool {
-  every source, gesture in @gestures {
-    if gesture.is_held_after(@inputs, count) {
-      any held in @held { held.source == source }
-    }
-  }
-}
-
 // If the next input has to wait, that's for `last_decided`.
 spec fn Planner.knows_blocker(self, count: Int) -> Bool {
   if 0 <= count < @inputs.size and @now > @inputs[count].at {
@@ -125,6 +117,12 @@ spec fn Planner.is_queued(self) -> Bool {
 spec fn Planner.has_added(self, before: [Step], position: Int) -> Bool {
   before.is_prefix_of(@steps)
     and every i in before.size..@steps.size { @steps[i].input == position }
+}
+
+spec fn Planner.shows_stack_from(self, first: Int) -> Bool {
+  every i, step in @steps {
+    if i >= first and step.change is :layers(stack) { stack == [@base] + held_layers(@held) }
+  }
 }
 
 // Every press so far is in a gesture, and so are `joined`, which come next and are part of a chord.
@@ -158,6 +156,7 @@ pub fn plan(profile: Profile, recording: Recording) -> Timeline {
 
   claim rules.presses_begin(result.steps, result.gestures, profile)
   claim rules.releases_undo(result.steps, result.gestures, recording.inputs, recording.inputs.size)
+  claim rules.show_open_layers(result.steps, result.gestures, recording.inputs, profile.base)
 
   spec var joined: [Button] = []
   var planner = Planner { inputs: recording.inputs, base: profile.base }
@@ -165,7 +164,11 @@ pub fn plan(profile: Profile, recording: Recording) -> Timeline {
     invariant planner.is_balanced() and planner.owns_buttons()
     invariant planner.has_taken(index, joined)
     invariant planner.is_queued() and has_each_input_in_order(planner.steps)
-    invariant planner.forgets_none(index)
+    invariant lists_unended(planner.held, planner.gestures, recording.inputs, index)
+    invariant planner.base == profile.base
+    invariant rules.show_open_layers(
+      planner.steps, planner.gestures, recording.inputs, profile.base,
+    )
     invariant rules.presses_begin(planner.steps, planner.gestures, profile)
     invariant rules.releases_undo(planner.steps, planner.gestures, recording.inputs, index)
     invariant every step in planner.steps { step.input < index }
@@ -184,6 +187,7 @@ pub fn plan(profile: Profile, recording: Recording) -> Timeline {
       }
     }
 
+    spec before = planner
     match input.direction {
       :down if planner.down.has(input.button) => {  // It has already joined a chord.
         spec joined = joined[1..]
@@ -195,6 +199,22 @@ pub fn plan(profile: Profile, recording: Recording) -> Timeline {
       }
       :up => planner.release(index)
     }
+
+    prove every position: Int {
+      rules.steps_of(planner.steps, position)
+        == if position == index {
+          planner.steps[before.steps.size..]
+        } else {
+          rules.steps_of(before.steps, position)
+        }
+    }
+
+    prove every count in 0..=index {
+      rules.open_layers(planner.gestures, recording.inputs, count)
+        == rules.open_layers(before.gestures, recording.inputs, count)
+    }
+
+    proof held_layers_are_open(planner.held, planner.gestures, recording.inputs, index + 1)
   }
 
   prove if recording.still_down.is_empty() { planner.held.first() is none }
@@ -218,6 +238,8 @@ pub fn plan(profile: Profile, recording: Recording) -> Timeline {
 
 // The stack is worked out from what's held, so a layer can't be left open by mistake.
 fn Planner.stack(self) -> Stack {
+  claim result == [@base] + held_layers(@held)
+
   var stack: Stack = [@base]
   for held in @held {
     if held.action is :layer(name) { stack.push(name) }
@@ -268,6 +290,7 @@ fn Planner.begin(edit self, profile: Profile, take gesture: Gesture) {
   proved require has_each_input_in_order(@steps)
   claim has_each_input_in_order(@steps)
   claim @has_added(old @steps, old gesture.position)
+  claim @shows_stack_from(old @steps.size)
   claim rules.begins(@steps[old @steps.size..], old @gestures.size, old gesture.action, profile)
 
   step = @advance(@gestures.size, :pressed, gesture.position, ready_at: gesture.decided_at())
@@ -349,6 +372,7 @@ fn Planner.release(edit self, position: Size) {
   proved require has_each_input_in_order(@steps)
   claim has_each_input_in_order(@steps)
   claim @has_added(old @steps, position)
+  claim @shows_stack_from(old @steps.size)
 
   input = @inputs[position]
   @down.swap_remove(input.button)
