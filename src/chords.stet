@@ -1,6 +1,8 @@
 // Decides whether a press begins a chord.
+part proofs/chord_watch
+
 import ./profile { Binding, Profile, Stack }
-import ./recording { Button, Input, presses }
+import ./recording { Button, Input, agree_until, is_in_order, presses }
 
 pub data Candidate { buttons: [Button], binding: read Binding }
 
@@ -80,6 +82,9 @@ pub fn decide(
     press.at <= result.at
   }
 
+  claim Sighting { best: best_of(result.found), at: result.at }
+    == sighting(old possible, press, later, deadline)
+
   var gathered: List<Button> = [press.button], found: Match? = none
   if possible.is_empty() { return Decision { found, at: press.at } }
 
@@ -87,6 +92,8 @@ pub fn decide(
     invariant every chord in possible { (old possible).has(chord) }
     invariant is_drawn_from(gathered, press.button, old possible)
     invariant gathered == [press.button] + presses(later[..index]) and are_distinct(gathered)
+    invariant watch(possible, gathered, best_of(found), later, index, deadline)
+      == sighting(old possible, press, later, deadline)
 
     if input.at >= deadline { break }
     if gathered.has(input.button) { return Decision { found, at: input.at } }  // It came up.

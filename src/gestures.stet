@@ -5,7 +5,7 @@
 import ./chords
 import ./lines { Millis }
 import ./profile { Action, Binding, Profile, Stack }
-import ./recording { Button, Input, is_in_order, presses }
+import ./recording { Button, Input, agree_until, is_in_order, presses }
 import ./tap_hold
 
 // A press or a chord whose meaning is known.
@@ -84,6 +84,55 @@ pub fn decide(
   }
 
   gesture
+}
+
+// A press is decided just the same, whatever comes after the time that it's said to be decided.
+pub proof fn decide_ignores_future(
+  profile: Profile,
+  stack: Stack,
+  down: Set<Button>,
+  inputs: [Input],
+  other: [Input],
+  position: Size,
+) {
+  require position < inputs.size and inputs[position].direction is :down
+  require is_in_order(inputs), is_in_order(other)
+  require position < other.size and other[position] == inputs[position]
+  claim if decide(profile, stack, down, inputs, position) returns gesture
+      and decide(profile, stack, down, other, position) returns again
+      and agree_until(inputs, other, gesture.decided_at()) {
+    again == gesture
+  }
+
+  if decide(profile, stack, down, inputs, position) returns gesture
+      and decide(profile, stack, down, other, position) returns _
+      and agree_until(inputs, other, gesture.decided_at()) {
+    press = inputs[position]
+    later = inputs[position + 1..]
+    instead = other[position + 1..]
+    possible = chords.candidates(profile, stack, press.button, down)
+    deadline = press.at + profile.chord_time
+    chords.sighting_ignores_future(possible, press, later, instead, deadline)
+
+    best = chords.sighting(possible, press, later, deadline).best
+    used = best?.used else 0
+    hold = if best is some(chord) {
+      chord.binding.hold
+    } else {
+      profile.binding(stack, press.button)?.hold
+    }
+
+    if hold is some(timed) {
+      tap_hold.watch_ignores_future(
+        gesture.buttons,
+        later[used..],
+        instead[used..],
+        0,
+        press.at + timed.time,
+        timed.interruption,
+      )
+    }
+  }
 }
 
 fn Gesture.bind(edit self, binding: Binding, later: [Input]) {

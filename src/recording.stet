@@ -21,6 +21,16 @@ pub spec fn is_in_order(inputs: [Input]) -> Bool {
   }
 }
 
+// Both have the same inputs up to and including `time`, whatever either has after it.
+pub spec fn agree_until(one: [Input], other: [Input], time: Int) -> Bool {
+  (every i, input in one {
+    if input.at <= time { other.get(i) == input }
+  })
+    and every i, input in other {
+      if input.at <= time { one.get(i) == input }
+    }
+}
+
 // Each button goes down and up by turns, and starts up.
 pub spec fn takes_turns(inputs: [Input]) -> Bool {
   every i, input in inputs {

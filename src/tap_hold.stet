@@ -1,6 +1,8 @@
 // Decides whether a press is a tap or a hold.
+part proofs/tap_hold_watch
+
 import ./profile { Interruption }
-import ./recording { Button, Input }
+import ./recording { Button, Input, agree_until, is_in_order, presses }
 
 pub type Verdict =
   | tapped
@@ -19,9 +21,17 @@ pub fn decide(
   interruption: Interruption,
 ) -> Decision {
   claim result.at <= deadline
+  claim result == watch(buttons, later, 0, deadline, interruption)
 
   var pressed_since = Set<Button>()
-  for input in later {
+  for index, input in later {
+    invariant every button: Button {
+      pressed_since.has(button) == presses(later[..index]).has(button)
+    }
+
+    invariant watch(buttons, later, index, deadline, interruption)
+      == watch(buttons, later, 0, deadline, interruption)
+
     if input.at >= deadline { break }
     match input.direction {
       :down if interruption is :press => return Decision {
