@@ -78,6 +78,10 @@ pub fn run(profile: Profile, recording: Recording) -> Replay {
   // A release closes the layer that its own press opened, and leaves the others in their order.
   claim rules.show_open_layers(result.steps(), result.gestures, recording.inputs, profile.base)
 
+  // Each press is decided by the layers and buttons that earlier inputs left. Of the later inputs,
+  // only those up to its `decided_at` count, as `gestures.decide_ignores_future` shows.
+  claim rules.follow_open_layers(result.gestures, profile, recording.inputs)
+
   play(timeline.plan(profile, recording))
 }
 

@@ -1,9 +1,9 @@
 // What a timeline has to say of its recording. The claims on `replay.run` are made of these.
-import ./gestures { Gesture }
+import ./gestures { Gesture, decide }
 import ./keyboard { Key, Source }
 import ./macros { Move }
-import ./profile { Action, Profile }
-import ./recording { Button, Direction, Input }
+import ./profile { Action, Profile, Stack }
+import ./recording { Button, Direction, Input, is_down_after, is_in_order }
 import ./timeline { Cause, Step }
 
 // How long after its input took effect a step comes. Only a macro goes on after that.
@@ -129,5 +129,29 @@ pub spec fn show_open_layers(
     if step.change is :layers(stack) {
       stack == [base] + open_layers(gestures, inputs, step.input + 1)
     }
+  }
+}
+
+// `gesture` is what `decide` makes of its press, given `layers` above the base and the buttons that
+// the recording has down by then.
+pub spec fn is_decided_under(
+  gesture: Gesture,
+  layers: [Text],
+  profile: Profile,
+  inputs: [Input],
+) -> Bool {
+  gesture.starts_in(inputs) and is_in_order(inputs) and any stack: Stack, down: Set<Button> {
+    stack == [profile.base] + layers
+      and (every button: Button {
+        down.has(button) == is_down_after(inputs[..gesture.position], button)
+      })
+      and decide(profile, stack, down, inputs, gesture.position) returns _
+      and decide(profile, stack, down, inputs, gesture.position) == gesture
+  }
+}
+
+pub spec fn follow_open_layers(gestures: [Gesture], profile: Profile, inputs: [Input]) -> Bool {
+  every gesture in gestures {
+    is_decided_under(gesture, open_layers(gestures, inputs, gesture.position), profile, inputs)
   }
 }

@@ -157,6 +157,7 @@ pub fn plan(profile: Profile, recording: Recording) -> Timeline {
   claim rules.presses_begin(result.steps, result.gestures, profile)
   claim rules.releases_undo(result.steps, result.gestures, recording.inputs, recording.inputs.size)
   claim rules.show_open_layers(result.steps, result.gestures, recording.inputs, profile.base)
+  claim rules.follow_open_layers(result.gestures, profile, recording.inputs)
 
   spec var joined: [Button] = []
   var planner = Planner { inputs: recording.inputs, base: profile.base }
@@ -165,6 +166,9 @@ pub fn plan(profile: Profile, recording: Recording) -> Timeline {
     invariant planner.has_taken(index, joined)
     invariant planner.is_queued() and has_each_input_in_order(planner.steps)
     invariant lists_unended(planner.held, planner.gestures, recording.inputs, index)
+    invariant rules.follow_open_layers(planner.gestures, profile, recording.inputs)
+    invariant held_layers(planner.held)
+      == rules.open_layers(planner.gestures, recording.inputs, index)
     invariant planner.base == profile.base
     invariant rules.show_open_layers(
       planner.steps, planner.gestures, recording.inputs, profile.base,
@@ -194,6 +198,7 @@ pub fn plan(profile: Profile, recording: Recording) -> Timeline {
       }
       :down => {
         gesture = gestures.decide(profile, planner.stack(), planner.down, recording.inputs, index)
+        prove rules.is_decided_under(gesture, held_layers(planner.held), profile, recording.inputs)
         spec joined = gesture.buttons[1..]
         planner.begin(profile, gesture)
       }
