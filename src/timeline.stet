@@ -1,5 +1,5 @@
 // Works through the inputs in order, and lists what each source does and when.
-part proofs/stack, proofs/weaving
+part proofs/planner, proofs/stack, proofs/weaving
 
 import ./chords
 import ./gestures { Gesture }
@@ -48,10 +48,6 @@ pub spec fn delays_at_most(steps: [Step], limit: Int) -> Bool {
 // What a press began. Its release undoes this, and never looks at the profile again.
 data Held { source: Source, buttons: List<Button>, action: Action }
 
-spec fn Held.holds_on(self, key: Key) -> Int {
-  if @action is :keys(keys) { keys.count(held => held == key) } else { 0 }
-}
-
 type Planner {
   inputs: [Input],
   base: Text,
@@ -62,79 +58,6 @@ type Planner {
   held: List<Held> = [],
   gestures: List<Gesture> = [],
   steps: List<Step> = [],
-}
-
-// Every hold that's still open belongs to a press that hasn't been released.
-spec fn Planner.is_balanced(self) -> Bool {
-  every key: Key {
-    open_holds(@steps, key) == @held.sum(held => held.holds_on(key))
-  }
-}
-
-// A held press's buttons are all down, and belong to no other.
-spec fn Planner.owns_buttons(self) -> Bool {
-  every position, held in @held {
-    every button in held.buttons {
-      @down.has(button) and every earlier in 0..position { not @held[earlier].buttons.has(button) }
-    }
-  }
-}
-
-// The rest of these describe the planner once it has handled the first `count` inputs.
-spec fn Planner.holds_gestures(self, count: Int) -> Bool {
-  (every gesture in @gestures { gesture.position < count and gesture.starts_in(@inputs) })
-    and every held in @held {
-      0 <= held.source < @gestures.size
-        and @gestures[held.source].buttons == held.buttons
-        and @gestures[held.source].action == held.action
-        and @gestures[held.source].is_held_after(@inputs, count)
-    }
-}
-
-// If the next input has to wait, that's for `last_decided`.
-spec fn Planner.knows_blocker(self, count: Int) -> Bool {
-  if 0 <= count < @inputs.size and @now > @inputs[count].at {
-    @last_decided is some(source)
-      and 0 <= source < @gestures.size
-      and @gestures[source].decided_at() == @now
-  }
-}
-
-spec fn Planner.is_truthful(self) -> Bool {
-  every step in @steps { rules.is_truthful(step, @inputs, @gestures) }
-}
-
-// Inputs take effect in the order that they came, and none is ahead of `now`.
-spec fn Planner.is_queued(self) -> Bool {
-  every j, later in @steps {
-    rules.handled_at(later) <= @now and every i in 0..j {
-      @steps[i].input <= later.input and rules.handled_at(@steps[i]) <= rules.handled_at(later)
-    }
-  }
-}
-
-// The steps are `before`, and then some that the input at `position` led to.
-spec fn Planner.has_added(self, before: [Step], position: Int) -> Bool {
-  before.is_prefix_of(@steps)
-    and every i in before.size..@steps.size { @steps[i].input == position }
-}
-
-spec fn Planner.shows_stack_from(self, first: Int) -> Bool {
-  every i, step in @steps {
-    if i >= first and step.change is :layers(stack) { stack == [@base] + held_layers(@held) }
-  }
-}
-
-// Every press so far is in a gesture, and so are `joined`, which come next and are part of a chord.
-spec fn Planner.has_taken(self, count: Int, joined: [Button]) -> Bool {
-  0 <= count <= @inputs.size
-    and rules.buttons_of(@gestures) == presses(@inputs[..count]) + joined
-    and joined.is_prefix_of(presses(@inputs[count..]))
-    and chords.are_distinct(joined)
-    and (every button in joined { not is_down_after(@inputs[..count], button) })
-    and every button: Button {
-      @down.has(button) == (is_down_after(@inputs[..count], button) or joined.has(button))
-    }
 }
 
 pub fn plan(profile: Profile, recording: Recording) -> Timeline {
@@ -159,27 +82,20 @@ pub fn plan(profile: Profile, recording: Recording) -> Timeline {
   claim rules.show_open_layers(result.steps, result.gestures, recording.inputs, profile.base)
   claim rules.follow_open_layers(result.gestures, profile, recording.inputs)
 
-  spec var joined: [Button] = []
+  spec var joined: [Button] = []  // The presses still to come that a chord has already taken.
   var planner = Planner { inputs: recording.inputs, base: profile.base }
   for index, input in recording.inputs {
-    invariant planner.is_balanced() and planner.owns_buttons()
-    invariant planner.has_taken(index, joined)
-    invariant planner.is_queued() and has_each_input_in_order(planner.steps)
+    invariant planner.inputs == recording.inputs and planner.base == profile.base
+    invariant planner.is_sound(index) and planner.has_taken(index, joined)
     invariant lists_unended(planner.held, planner.gestures, recording.inputs, index)
-    invariant rules.follow_open_layers(planner.gestures, profile, recording.inputs)
     invariant held_layers(planner.held)
       == rules.open_layers(planner.gestures, recording.inputs, index)
-    invariant planner.base == profile.base
+    invariant rules.presses_begin(planner.steps, planner.gestures, profile)
+    invariant rules.releases_undo(planner.steps, planner.gestures, recording.inputs, index)
     invariant rules.show_open_layers(
       planner.steps, planner.gestures, recording.inputs, profile.base,
     )
-    invariant rules.presses_begin(planner.steps, planner.gestures, profile)
-    invariant rules.releases_undo(planner.steps, planner.gestures, recording.inputs, index)
-    invariant every step in planner.steps { step.input < index }
-    invariant planner.inputs == recording.inputs
-    invariant planner.holds_gestures(index)
-      and planner.knows_blocker(index)
-      and planner.is_truthful()
+    invariant rules.follow_open_layers(planner.gestures, profile, recording.inputs)
     invariant every held in planner.held {
       held.buttons.first() is some(first) and is_down_after(recording.inputs[..index], first)
     }
@@ -205,6 +121,7 @@ pub fn plan(profile: Profile, recording: Recording) -> Timeline {
       :up => planner.release(index)
     }
 
+    // Handling an input changes nothing that was said of the earlier ones.
     prove every position: Int {
       rules.steps_of(planner.steps, position)
         == if position == index {
@@ -265,24 +182,15 @@ fn Planner.advance(edit self, source: Source, cause: Cause, input: Size, ready_a
 }
 
 fn Planner.begin(edit self, profile: Profile, take gesture: Gesture) {
-  proved require @is_balanced() and @owns_buttons()
+  proved require @is_sound(gesture.position) and gesture.starts_in(@inputs)
   proved require every button in gesture.buttons { not @down.has(button) }
-  proved require is_in_order(@inputs) and gesture.starts_in(@inputs)
-  proved require @holds_gestures(gesture.position)
-    and @knows_blocker(gesture.position)
-    and @is_truthful()
-  claim @holds_gestures(old gesture.position + 1)
-    and @knows_blocker(old gesture.position + 1)
-    and @is_truthful()
-  claim @is_balanced() and @owns_buttons()
+  claim @is_sound(old gesture.position + 1)
+  claim @gestures == old @gestures + [old gesture]
   claim @held
     == old @held + [
       Held { source: old @gestures.size, buttons: old gesture.buttons, action: old gesture.action },
     ]
 
-  proved require @is_queued() and every step in @steps { step.input < gesture.position }
-  claim @is_queued() and every step in @steps { step.input <= old gesture.position }
-  claim @gestures == old @gestures + [old gesture]
   claim every button: Button {
     @down.has(button) == ((old @down).has(button) or (old gesture.buttons).has(button))
   }
@@ -292,10 +200,7 @@ fn Planner.begin(edit self, profile: Profile, take gesture: Gesture) {
     (old @steps).has(step) or step.delay == @now - old gesture.pressed_at
   }
 
-  proved require has_each_input_in_order(@steps)
-  claim has_each_input_in_order(@steps)
-  claim @has_added(old @steps, old gesture.position)
-  claim @shows_stack_from(old @steps.size)
+  claim @has_added(old @steps, old gesture.position) and @shows_stack_from(old @steps.size)
   claim rules.begins(@steps[old @steps.size..], old @gestures.size, old gesture.action, profile)
 
   step = @advance(@gestures.size, :pressed, gesture.position, ready_at: gesture.decided_at())
@@ -309,16 +214,6 @@ fn Planner.begin(edit self, profile: Profile, take gesture: Gesture) {
   }
 
   @gestures.push(gesture)
-}
-
-// It's `start` again, but for its change and how far into a macro it is.
-spec fn Step.continues(self, start: Step) -> Bool {
-  @input == start.input
-    and @source == start.source
-    and @delay == start.delay
-    and @behind == start.behind
-    and @cause is not :released(_)
-    and @at == start.at + rules.offset(@cause)
 }
 
 fn Planner.schedule(edit self, macro: Macro, start: Step) {
@@ -348,15 +243,10 @@ fn cause_of(move: Move) -> Cause {
 
 // A chord ends with the first of its buttons to come up, so the others find nothing to undo.
 fn Planner.release(edit self, position: Size) {
-  proved require position < @inputs.size
+  proved require @is_sound(position)
+    and position < @inputs.size
     and @inputs[position].direction is :up
-    and is_in_order(@inputs)
-  proved require @holds_gestures(position) and @knows_blocker(position) and @is_truthful()
-  claim @holds_gestures(position + 1) and @knows_blocker(position + 1) and @is_truthful()
-  proved require @is_balanced() and @owns_buttons()
-  claim @is_balanced() and @owns_buttons()
-  proved require @is_queued() and every step in @steps { step.input < position }
-  claim @is_queued() and every step in @steps { step.input <= position }
+  claim @is_sound(position + 1)
   claim every button: Button {
     @down.has(button) == ((old @down).has(button) and button != @inputs[position].button)
   }
@@ -366,7 +256,7 @@ fn Planner.release(edit self, position: Size) {
     (old @steps).has(step) or step.delay == @now - @inputs[position].at
   }
 
-  // It ends the press that this button is in, and no other, and lets go of that press's own keys.
+  // It ends the press that this button is in, and no other, and undoes what that press began.
   claim @held == (old @held).filter(held => not held.buttons.has(@inputs[position].button))
   claim every ended in old @held {
     if ended.buttons.has(@inputs[position].button) {
@@ -374,10 +264,7 @@ fn Planner.release(edit self, position: Size) {
     }
   }
 
-  proved require has_each_input_in_order(@steps)
-  claim has_each_input_in_order(@steps)
-  claim @has_added(old @steps, position)
-  claim @shows_stack_from(old @steps.size)
+  claim @has_added(old @steps, position) and @shows_stack_from(old @steps.size)
 
   input = @inputs[position]
   @down.swap_remove(input.button)
