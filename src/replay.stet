@@ -55,12 +55,12 @@ pub fn run(profile: Profile, recording: Recording) -> Replay {
   }
 
   // A delay is the time since the input that led to the event, and any wait has its true cause.
-  claim every gesture in result.gestures { gesture.starts_in(recording.inputs) }
   claim every entry in result.entries {
     rules.is_truthful(entry.step, recording.inputs, result.gestures)
   }
 
   // No press is lost, repeated or reordered, and inputs take effect in the order that they came.
+  claim rules.are_runs_of_presses(result.gestures, recording.inputs)
   claim rules.buttons_of(result.gestures) == presses(recording.inputs)
   claim every j, later in result.entries {
     every earlier in result.entries[..j] { rules.may_precede(earlier.step, later.step) }

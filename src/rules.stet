@@ -3,7 +3,7 @@ import ./gestures { Gesture, decide }
 import ./keyboard { Key, Source }
 import ./macros { Move }
 import ./profile { Action, Profile, Stack }
-import ./recording { Button, Direction, Input, is_down_after, is_in_order }
+import ./recording { Button, Direction, Input, is_down_after, is_in_order, presses }
 import ./timeline { Cause, Step }
 
 // How long after its input took effect a step comes. Only a macro goes on after that.
@@ -16,6 +16,15 @@ pub spec fn offset(cause: Cause) -> Int {
 
 // When the step's input left the buffer.
 pub spec fn handled_at(step: Step) -> Int { step.at - offset(step.cause) }
+
+// Each gesture is a run of presses with none between them, and begins after the one before it.
+pub spec fn are_runs_of_presses(gestures: [Gesture], inputs: [Input]) -> Bool {
+  every source, gesture in gestures {
+    gesture.starts_in(inputs)
+      and gesture.buttons.is_prefix_of(presses(inputs[gesture.position..]))
+      and every earlier in 0..source { gestures[earlier].position < gesture.position }
+  }
+}
 
 pub spec fn buttons_of(gestures: [Gesture]) -> [Button] {
   gestures.flat_map(gesture => gesture.buttons)

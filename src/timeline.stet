@@ -70,8 +70,8 @@ pub fn plan(profile: Profile, recording: Recording) -> Timeline {
     if profile.waits_at_most(limit) { delays_at_most(result.steps, limit) }
   }
 
-  claim every gesture in result.gestures { gesture.starts_in(recording.inputs) }
   claim every step in result.steps { rules.is_truthful(step, recording.inputs, result.gestures) }
+  claim rules.are_runs_of_presses(result.gestures, recording.inputs)
   claim rules.buttons_of(result.gestures) == presses(recording.inputs)
   claim every j, later in result.steps {
     every earlier in result.steps[..j] { rules.may_precede(earlier, later) }
@@ -90,6 +90,7 @@ pub fn plan(profile: Profile, recording: Recording) -> Timeline {
     invariant lists_unended(planner.held, planner.gestures, recording.inputs, index)
     invariant held_layers(planner.held)
       == rules.open_layers(planner.gestures, recording.inputs, index)
+    invariant rules.are_runs_of_presses(planner.gestures, recording.inputs)
     invariant rules.presses_begin(planner.steps, planner.gestures, profile)
     invariant rules.releases_undo(planner.steps, planner.gestures, recording.inputs, index)
     invariant rules.show_open_layers(
