@@ -43,7 +43,7 @@ test "--all shows the steps that send nothing" with scenarios {
 
     """
   with_tool(() => {
-    expect run_command("--all profile", input: "0 down a\n5 down b\n7 down c")
+    expect run_command(each("--all profile", "-a profile"), input: "0 down a\n5 down b\n7 down c")
       == CommandResult { stdout: expected }
   })
 }

@@ -27,12 +27,30 @@ test "a profile declares its buttons, and any keys that a keyboard lacks" {
   expect complaint(in_layer("a = entre")) == "3: unknown key 'entre' (declare it with 'keys')"
   expect complaint(in_layer("z = a")) == "3: unknown button 'z' (declare it with 'buttons')"
   expect complaint("buttons a b a") == "1: 'a' is already a button"
-  expect complaint("keys none") == "1: 'none' is reserved, and can't be a key"
   expect complaint("buttons") == "1: expected a button, but the line ends"
+}
+
+test "a word of the language can't be a key" {
+  word = each("none", "layer", "macro", "tap", "hold")
+  expect complaint("keys {word}") == "1: '{word}' is reserved, and can't be a key"
+}
+
+test "names are case-sensitive, and may have digits, _ and -" {
+  expect complaint("buttons a A left_2 d-pad\nlayer base\nleft_2+d-pad = x") == "accepted"
+  expect complaint(in_layer("a = Enter")) == "3: unknown key 'Enter' (declare it with 'keys')"
+}
+
+test "every letter, digit and function key is standard" {
+  for key in "abcdefghijklmnopqrstuvwxyz0123456789".chars {
+    expect complaint(in_layer("a = {key}")) == "accepted"
+  }
+
+  for number in 1..=12 { expect complaint(in_layer("a = f{number}")) == "accepted" }
 }
 
 test "a malformed or misplaced binding is refused" {
   expect complaint("buttons a\na = b") == "2: a binding belongs under a 'layer' line"
+  expect complaint(in_layer("macro m\na = x")) == "4: a binding belongs under a 'layer' line"
   expect complaint(in_layer("a = x\na = y")) == "4: a is already bound in this layer"
   expect complaint(in_layer("a = x+x")) == "3: 'x' is named twice"
   expect complaint(in_layer("a = x+")) == "3: expected a key, but the line ends"
@@ -65,7 +83,11 @@ test "a malformed tap-or-hold is refused" {
     == "3: expected 'press' or 'tap', but found 'z'"
   expect complaint(in_layer("a = tap layer base hold y"))
     == "3: a tap ends at once, so it can't keep a layer open"
-  expect complaint("hold-time 1\nhold-time 2") == "2: this time is already set"
+}
+
+test "a time can only be set once" {
+  setting = each("hold-time", "chord-time")
+  expect complaint("{setting} 1\n{setting} 2") == "2: this time is already set"
 }
 
 test "a chord is a set of different buttons" {

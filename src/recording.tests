@@ -17,6 +17,7 @@ test "inputs are kept in order, with the buttons that are left down" {
 
 test "comments, blank lines, tabs, CR LF and a byte-order mark are ignored" {
   expect read("\u{feff}# start\r\n\r\n 1\tdown a # now\r\n").inputs == read("1 down a").inputs
+  expect read("## start\n1 down a # now # or never").inputs == read("1 down a").inputs
   expect read("").inputs.is_empty()
 }
 

@@ -30,5 +30,11 @@ expect_text err 'profile:1: expected a whole number'
 expect_exit 2 "$PROGRAM" missing presses
 expect_text err 'no such file or folder'
 
+# Output that couldn't be written isn't passed off as a whole replay.
+if [ -c /dev/full ]; then
+  expect_exit 3 sh -c '"$PROGRAM" profile presses > /dev/full'
+  expect_text err 'the output is incomplete'
+fi
+
 expect_exit 0 "$PROGRAM" --help
 expect_text out usage
