@@ -123,15 +123,7 @@ pub fn plan(profile: Profile, recording: Recording) -> Timeline {
     }
 
     // Handling an input changes nothing that was said of the earlier ones.
-    prove every position: Int {
-      rules.steps_of(planner.steps, position)
-        == if position == index {
-          planner.steps[before.steps.size..]
-        } else {
-          rules.steps_of(before.steps, position)
-        }
-    }
-
+    proof added_steps_stand_apart(before.steps, planner.steps, index)
     prove every count in 0..=index {
       rules.open_layers(planner.gestures, recording.inputs, count)
         == rules.open_layers(before.gestures, recording.inputs, count)

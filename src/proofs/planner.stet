@@ -97,3 +97,18 @@ spec fn Step.continues(self, start: Step) -> Bool {
     and @cause is not :released(_)
     and @at == start.at + rules.offset(@cause)
 }
+
+proof fn added_steps_stand_apart(before: [Step], after: [Step], position: Int) {
+  require before.is_prefix_of(after), every step in before { step.input < position }
+  require every i in before.size..after.size { after[i].input == position }
+  claim rules.steps_of(after, position) == after[before.size..]
+  claim every earlier in 0..position {
+    rules.steps_of(after, earlier) == rules.steps_of(before, earlier)
+  }
+
+  added = after[before.size..]
+  prove after == before + added
+  filter_none(before, step => step.input == position)
+  filter_all(added, step => step.input == position)
+  prove every earlier in 0..position { rules.steps_of(added, earlier).is_empty() }
+}
