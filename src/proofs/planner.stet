@@ -107,8 +107,5 @@ proof fn added_steps_stand_apart(before: [Step], after: [Step], position: Int) {
   }
 
   added = after[before.size..]
-  prove after == before + added
-  filter_none(before, step => step.input == position)
-  filter_all(added, step => step.input == position)
   prove every earlier in 0..position { rules.steps_of(added, earlier).is_empty() }
 }
