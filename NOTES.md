@@ -21,6 +21,9 @@
 - The release of an outside button doesn't break a chord. It takes effect after the chord does.
 - A chord's hold time counts from its first press. After its first release, its other buttons do nothing until they're pressed again.
 - A layer that two buttons hold stays open until both are up.
+- If several other sources hold a key, its reason names any one of them.
+- A buffered input's reason names the press whose decision let it go. If several were decided in that millisecond, it names the first.
+- Even `--all` has no row for a release that has no key or layer to let go of, or for the press of a macro that moves no key.
 - Time goes on after the last input, so undecided presses are settled and macros finish. Buttons and keys that are still down are listed, and aren't an error.
 - Names are case-sensitive, and made of ASCII letters, digits, `_` and `-`. No key can be called `none`, `layer`, `macro`, `tap` or `hold`.
 - Each time, and each macro's length, is a whole number of milliseconds up to 10^15, so that sums can't overflow.

@@ -74,14 +74,24 @@ Each line is `TIME down BUTTON` or `TIME up BUTTON`. Times never decrease, and e
 [NOTES.md](NOTES.md) has the finer rules.
 
 ## What's proved, and what's tested
-These are proved for every profile and recording, of the events that a finished replay hands to the report:
+These are proved for every profile and recording, of the events that a finished replay hands to the report. The claims are on `run` in [src/replay.stet](src/replay.stet), and [src/rules.stet](src/rules.stet) defines their terms.
 - Once all buttons are up and the macros have ended, no key remains pressed.
 - The game has a key down exactly while some source holds it, so it sees each key go down and up by turns.
-- A release ends the press or chord that its button is in, and no other. If that was bound to keys, it lets go of those same keys, whatever the layers are by then.
-- Events are in order of time, and no reported delay is over the profile's longest hold time or chord time.
+- A press does what it was decided to mean, and nothing else: it takes its keys in order, opens its layer, or makes every move of its macro at that move's time.
+- The first release of a press's or a chord's buttons undoes that, whatever the layers are by then. It lets go of the same keys in reverse, or closes that press's layer and leaves the others in their order. No other release has any effect on it, and none stops a macro.
+- Each press is looked up in the layers that earlier inputs left open, and those are the layers that a change of layers reports.
+- Every press is decided exactly once, alone or in a chord, in the order that they happened. Events are in order of time, and in the order of their inputs, except that a macro's later moves wait until they're due.
+- An event's delay is its time less its input's time, and for a macro, less how far into the macro it is. It's never negative, and never over the profile's longest hold time or chord time.
+- An input takes effect as soon as it's decided, unless it's marked as buffered. Then it takes effect later, just when the earlier press that it names is decided.
+- No press takes effect before it's decided, and it would be decided the same way whatever inputs came after that time. This is proved of each press, by `decide_ignores_future` in [src/gestures.stet](src/gestures.stet). That the whole replay up to some time is unchanged by later inputs is only tested.
 
-It's checked at run time that a source never takes a key twice, or lets go of one that it doesn't hold.
+The proofs begin after the files are read, and stop before the table is printed. They don't say that a replay finishes. It's checked at run time that a source never takes a key twice or lets go of one that it doesn't hold, and that each layer and macro that's used exists.
 
-The rest is only tested: reading the files, which meaning a press gets and exactly when, that each reported delay is the true one, which layers are open, that buffered presses are neither lost nor reordered, that nothing depends on a later input, and the printed table. The tests compare random replays with a separate model that ticks once a millisecond and keeps a real buffer.
+The rest is only tested:
+- Reading the files, which includes turning a macro's lines into moves.
+- Which binding or chord a press gets from the open layers, and whether it's a tap or a hold. Nor is it proved that a press is decided as early as it could be, or waits as long as the profile says.
+- The wording of each reason, the table, the summary and the exit codes.
+
+The tests compare random replays with a separate model that ticks once a millisecond and keeps a real buffer. They compare every printed row, with its delay and reason, and the summary.
 
 A million inputs through the example profile take about a second and a half, and 650 MB.
