@@ -21,6 +21,10 @@ test "comments, blank lines, tabs, CR LF and a byte-order mark are ignored" {
   expect read("").inputs.is_empty()
 }
 
+test "a comment ends with its line, even if that's a lone CR" {
+  expect read("# start\r1 down a\r2 up a\r").inputs == read("1 down a\n2 up a").inputs
+}
+
 test "what no handheld could report is refused" {
   expect complaint("5 down a\n4 up a") == "2: time goes backward, from 5 to 4"
   expect complaint("0 down a\n\n1 down a") == "3: a is already down"
