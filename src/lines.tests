@@ -1,0 +1,31 @@
+type Ending = lf | cr_lf | cr
+
+data Written { has_word: Bool, has_comment: Bool, ending: Ending }
+
+test "every line is read once, under its own number, however the lines end" (
+  written: List<Written>,
+) {
+  var text = "", expected = List<(Int, Text)>()
+  for index, line in written {
+    text.add(" ")  // Without this, one line's CR and the next one's LF could make a CR LF.
+    if line.has_word {
+      text.add("word{index}")
+      expected.push((index + 1, "word{index}"))
+    }
+
+    if line.has_comment { text.add("# comment") }
+    text.add(match line.ending {
+      :lf => "\n"
+      :cr_lf => "\r\n"
+      :cr => "\r"
+    })
+  }
+
+  var found = List<(Int, Text)>()
+  each_line(text, (edit line) => {
+    word = line.name("a word")
+    found.push((line.number, word))
+  })
+
+  expect found == expected
+}
