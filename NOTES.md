@@ -25,6 +25,7 @@
 - A buffered input's reason names the press whose decision let it go. If several were decided in that millisecond, it names the first.
 - Even `--all` has no row for a release that has no key or layer to let go of, or for the press of a macro that moves no key.
 - Time goes on after the last input, so undecided presses are settled and macros finish. Buttons and keys that are still down are listed, and aren't an error.
+- A line ends with LF, CR LF or a lone CR.
 - Names are case-sensitive, and made of ASCII letters, digits, `_` and `-`. No key can be called `none`, `layer`, `macro`, `tap` or `hold`.
 - Each time, and each macro's length, is a whole number of milliseconds up to 10^15, so that sums can't overflow.
 - Only the first mistake in a file is reported, and then no events are printed.

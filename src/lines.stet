@@ -14,7 +14,7 @@ pub type Line { pub readonly number: Int, words: List<Text>, position: Size = 0 
 // Calls `handle` for each line that has any words. It has to read all of them.
 pub fn each_line(input: [u8], handle: fn(edit Line) fails Mistake) {
   var number = 0
-  for bytes in (input.strip_prefix("\u{feff}") else input).split('\n') {
+  for bytes in with_lf_endings(input.strip_prefix("\u{feff}") else input).split('\n') {
     number += 1
     (code, _) = bytes.cut('#')
     text = code.utf8() else fail Mistake { line: number, message: "this line isn't UTF-8" }
@@ -26,6 +26,8 @@ pub fn each_line(input: [u8], handle: fn(edit Line) fails Mistake) {
     if not line.is_finished() { fail line.expected("the end of the line") }
   }
 }
+
+fn with_lf_endings(input: [u8]) -> List<u8> { input.replace("\r\n", "\n").replace("\r", "\n") }
 
 pub fn Line.is_finished(self) -> Bool { @position >= @words.size }
 
