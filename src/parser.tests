@@ -106,3 +106,7 @@ test "a macro has to exist, and can only let go of what it holds" {
   expect complaint(in_layer("macro m\nsleep 5"))
     == "4: expected 'press', 'release', 'tap' or 'wait', but found 'sleep'"
 }
+
+test "a missing macro is reported before a missing layer that's further down" {
+  expect complaint(in_layer("a = macro m\nb = layer nav")) == "3: there's no macro 'm'"
+}
