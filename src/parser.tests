@@ -110,3 +110,25 @@ test "a macro has to exist, and can only let go of what it holds" {
 test "a missing macro is reported before a missing layer that's further down" {
   expect complaint(in_layer("a = macro m\nb = layer nav")) == "3: there's no macro 'm'"
 }
+
+table Meaning   | words: Str                    | mistake: Str? {
+  fine          | "tap macro m hold layer base" | none
+  missing_layer | "layer m"                     | "there's no layer 'm'"
+  missing_macro | "macro base"                  | "there's no macro 'base'"
+  both_missing  | "tap macro p hold layer q"    | "there's no macro 'p'"
+  unknown_key   | "entre"                       | "unknown key 'entre' (declare it with 'keys')"
+}
+
+test "of several mistakes, the first is reported" (meanings: List<Meaning>) {
+  var text = "buttons a\nlayer base\n"
+  for index, meaning in meanings { text.add("layer l{index}\na = {meaning.words}\n") }
+  text.add("macro m\n")
+
+  // A name is only known to be missing once every line has been understood.
+  first = meanings.find(:unknown_key) else meanings.find_where(meaning => meaning is not :fine)
+  if first is some(index) and meanings[index].mistake is some(message) {
+    expect complaint(text) == "{4 + 2 * index}: {message}"
+  } else {
+    expect complaint(text) == "accepted"
+  }
+}
