@@ -28,4 +28,4 @@
 - A line ends with LF, CR LF or a lone CR.
 - Names are case-sensitive, and made of ASCII letters, digits, `_` and `-`. No key can be called `none`, `layer`, `macro`, `tap` or `hold`.
 - Each time, and each macro's length, is a whole number of milliseconds up to 10^15, so that sums can't overflow.
-- Only the first mistake in a file is reported, and then no events are printed.
+- Only the first mistake in a file is reported, and then no events are printed. A missing layer or macro only counts once every line has been understood, since a broken line may have been meant to define it.

@@ -15,7 +15,8 @@ const default_chord_time = 50
 type Section = settings | layer(name: Text) | macro(name: Text)
 
 // A name that may be defined further down, so it's checked at the end.
-data Mention { name: Text, line: Int }
+data Mention { kind: Kind, name: Text, line: Int }
+type Kind = layer | macro
 
 type Parser {
   section: Section = :settings,
@@ -24,9 +25,8 @@ type Parser {
   hold_time: Millis? = none,
   chord_time: Millis? = none,
   layers: Map<Text, Layer> = Map(),
-  layers_used: List<Mention> = [],
   macros: Map<Text, Draft> = Map(),
-  macros_used: List<Mention> = [],
+  mentions: List<Mention> = [],
 }
 
 pub fn parse(text: [u8]) -> Profile {
@@ -55,8 +55,10 @@ fn Parser.read_line(edit self, edit line: Line) {
 }
 
 fn Parser.finish(take self) -> Profile {
-  check_defined(@layers_used, "layer", @layers)
-  check_defined(@macros_used, "macro", @macros)
+  if @mentions.first_where(mention => not @defines(mention)) is some(unknown) {
+    fail Mistake { line: unknown.line, message: "there's no {unknown.kind.name} '{unknown.name}'" }
+  }
+
   base = @layers.keys().first()
     else fail Mistake { line: 1, message: "a profile needs a layer, such as 'layer base'" }
   Profile {
@@ -68,9 +70,10 @@ fn Parser.finish(take self) -> Profile {
   }
 }
 
-fn check_defined<T>(mentions: [Mention], kind: Str, defined: Map<Text, T>) {
-  if mentions.first_where(mention => not defined.has(mention.name)) is some(unknown) {
-    fail Mistake { line: unknown.line, message: "there's no {kind} '{unknown.name}'" }
+fn Parser.defines(self, mention: Mention) -> Bool {
+  match mention.kind {
+    :layer => @layers.has(mention.name)
+    :macro => @macros.has(mention.name)
   }
 }
 
@@ -157,13 +160,13 @@ fn Parser.read_action(edit self, edit line: Line) -> Action {
   if line.accept("none") { return :nothing }
   if line.accept("layer") {
     name = line.name("the layer's name")
-    @layers_used.push(Mention { name, line: line.number })
+    @mentions.push(Mention { kind: :layer, name, line: line.number })
     return :layer(name)
   }
 
   if line.accept("macro") {
     name = line.name("the macro's name")
-    @macros_used.push(Mention { name, line: line.number })
+    @mentions.push(Mention { kind: :macro, name, line: line.number })
     return :macro(name)
   }
 
