@@ -122,3 +122,14 @@ test "every row, reason and summary is what a handheld with a real buffer would 
     expect ending == expected_summary(sample, log)
   }
 }
+
+test "a press that starts a macro has a row, even if no key moves at first" {
+  tapped = "layer base\na = tap macro m hold x\nmacro m\n"
+  start = "150 (nothing) 150 a tapped for 150 ms in base, starting macro m"
+  expect rows(tapped + each("", "wait 10"), "0 down a, 150 up a") == [start]
+  expect rows(tapped + "wait 10\ntap y for 5", "0 down a, 150 up a") == [
+    start,
+    "160 down y 150 10 ms into macro m (a at 0)",
+    "165 up y 150 15 ms into macro m (a at 0)",
+  ]
+}
