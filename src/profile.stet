@@ -4,9 +4,11 @@ import ./lines { Millis }
 import ./macros { Macro }
 import ./recording { Button }
 
+pub type Keys = List<Key> where it.size > 0
+
 pub type Action =
   | nothing
-  | keys(List<Key>)  // These go down in order, and come up in reverse.
+  | keys(Keys)  // These go down in order, and come up in reverse.
   | layer(Text)
   | macro(Text)
 

@@ -80,8 +80,11 @@ pub spec fn are_run(steps: [Step], source: Source, moves: [Move]) -> Bool {
   }
 }
 
+// Whatever a press means, it has a step at the moment that it takes effect, so that it can be
+// shown.
 pub spec fn begins(steps: [Step], source: Source, action: Action, profile: Profile) -> Bool {
-  match action {
+  first = steps.first() else return false
+  first.cause is :pressed and match action {
     :keys(keys) => are_moves(steps, source, :down, keys)
     :layer(_) => steps is [step] and step.source == source and step.change is :layers(_)
     :macro(name) => profile.macros.get(name) is some(macro) and are_run(steps, source, macro.moves)
