@@ -23,7 +23,7 @@
 - A layer that two buttons hold stays open until both are up.
 - If several other sources hold a key, its reason names any one of them.
 - A buffered input's reason names the press whose decision let it go. If several were decided in that millisecond, it names the first.
-- Even `--all` has no row for a release that has no key or layer to let go of, or for the press of a macro that moves no key.
+- With `--all`, every press or chord has a row when it takes effect, even if it starts a macro that waits first. A release that has no key or layer to let go of has none.
 - Time goes on after the last input, so undecided presses are settled and macros finish. Buttons and keys that are still down are listed, and aren't an error.
 - A line ends with LF, CR LF or a lone CR.
 - Names are case-sensitive, and made of ASCII letters, digits, `_` and `-`. No key can be called `none`, `layer`, `macro`, `tap` or `hold`.

@@ -270,7 +270,9 @@ fn Handheld.begin(edit self, press: Press, act: Act, pressed_at: Int, why: Why) 
         wakes_at: @now,
       })
 
+      rows_before = @log.rows.size
       @continue_run(@runs.size - 1)
+      if @log.rows.size == rows_before { @add_row("(nothing)", why) }
     }
   }
 }

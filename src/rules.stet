@@ -71,17 +71,19 @@ pub spec fn are_moves(steps: [Step], source: Source, direction: Direction, keys:
   }
 }
 
-// These steps are one source making all of a macro's moves, each at its own time.
+// These steps are one source making all of a macro's moves, each at its own time. A step that
+// changes nothing may come first, to mark the start.
 pub spec fn are_run(steps: [Step], source: Source, moves: [Move]) -> Bool {
-  steps.size == moves.size and every i, step in steps {
-    step.source == source
-      and step.change == :key(moves[i].direction, moves[i].key)
-      and offset(step.cause) == moves[i].offset
-  }
+  lead = if steps.first() is some(first) and first.change is :nothing { 1 } else { 0 }
+  steps.size == lead + moves.size
+    and (every step in steps { step.source == source })
+    and every i, move in moves {
+      steps[lead + i].change == :key(move.direction, move.key)
+        and offset(steps[lead + i].cause) == move.offset
+    }
 }
 
-// Whatever a press means, it has a step at the moment that it takes effect, so that it can be
-// shown.
+// Every press has a step at the moment that it takes effect, even if that changes nothing.
 pub spec fn begins(steps: [Step], source: Source, action: Action, profile: Profile) -> Bool {
   first = steps.first() else return false
   first.cause is :pressed and match action {

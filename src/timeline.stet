@@ -210,11 +210,15 @@ fn Planner.begin(edit self, profile: Profile, take gesture: Gesture) {
 }
 
 fn Planner.schedule(edit self, macro: Macro, start: Step) {
+  proved require start.cause is :pressed and start.change is :nothing
   claim every key: Key { open_holds(@steps, key) == open_holds(old @steps, key) }
   claim (old @steps).is_prefix_of(@steps)
   claim every i in old @steps.size..@steps.size { @steps[i].continues(start) }
   claim rules.are_run(@steps[old @steps.size..], start.source, macro.moves)
+  claim @steps.get(old @steps.size) is some(first) and first.cause is :pressed
 
+  moves_at_once = macro.moves.first() is some(first) and cause_of(first) is :pressed
+  if not moves_at_once { @steps.push(start) }  // Nothing else would show the press.
   for done, move in macro.moves {
     invariant every key: Key {
       open_holds(@steps, key) == open_holds(old @steps, key) + balance(macro.moves[..done], key)
