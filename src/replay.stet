@@ -62,6 +62,7 @@ pub fn run(profile: Profile, recording: Recording) -> Replay {
   // No press is lost, repeated or reordered, and inputs take effect in the order that they came.
   claim rules.are_runs_of_presses(result.gestures, recording.inputs)
   claim rules.buttons_of(result.gestures) == presses(recording.inputs)
+  claim rules.leave_in_turn(result.steps())
   claim every j, later in result.entries {
     every earlier in result.entries[..j] { rules.may_precede(earlier.step, later.step) }
   }

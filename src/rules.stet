@@ -36,6 +36,16 @@ pub spec fn may_precede(first: Step, second: Step) -> Bool {
   first.input <= second.input or handled_at(second) <= first.at < second.at
 }
 
+// Inputs leave the buffer in order, and each at just one time. So all of a macro's moves count from
+// the same start.
+pub spec fn leave_in_turn(steps: [Step]) -> Bool {
+  every one in steps {
+    every other in steps {
+      if one.input <= other.input { handled_at(one) <= handled_at(other) }
+    }
+  }
+}
+
 // The step names the input that led to it, its true delay, and the press that it waited behind.
 pub spec fn is_truthful(step: Step, inputs: [Input], gestures: [Gesture]) -> Bool {
   input = inputs.get(step.input) else return false

@@ -73,6 +73,7 @@ pub fn plan(profile: Profile, recording: Recording) -> Timeline {
   claim every step in result.steps { rules.is_truthful(step, recording.inputs, result.gestures) }
   claim rules.are_runs_of_presses(result.gestures, recording.inputs)
   claim rules.buttons_of(result.gestures) == presses(recording.inputs)
+  claim rules.leave_in_turn(result.steps)
   claim every j, later in result.steps {
     every earlier in result.steps[..j] { rules.may_precede(earlier, later) }
   }

@@ -55,11 +55,13 @@ spec fn Planner.knows_blocker(self, count: Int) -> Bool {
   }
 }
 
-// Inputs take effect in the order that they came, and none is ahead of `now`.
+// Inputs take effect in the order that they came, each at one time, and none is ahead of `now`.
 spec fn Planner.is_queued(self) -> Bool {
   every j, later in @steps {
     rules.handled_at(later) <= @now and every i in 0..j {
-      @steps[i].input <= later.input and rules.handled_at(@steps[i]) <= rules.handled_at(later)
+      (@steps[i].input < later.input and rules.handled_at(@steps[i]) <= rules.handled_at(later))
+        or (@steps[i].input == later.input
+          and rules.handled_at(@steps[i]) == rules.handled_at(later))
     }
   }
 }
