@@ -30,7 +30,7 @@ Times and delays are in milliseconds. A delay counts from the press or release b
 printf '0 down l\n30 down a\n60 up a\n90 up l\n' | out/layers --all examples/handheld.profile
 ```
 
-It exits with 1 for a mistake in either file, and names the line. A wrong option or an unreadable file gives 2.
+It exits with 1 for a mistake in either file, and names the line. A wrong option or an unreadable file gives 2, and output that can't be written gives 3.
 
 ## Presses
 Each line is `TIME down BUTTON` or `TIME up BUTTON`. Times never decrease, and each button goes down and up by turns. In both kinds of file, `#` begins a comment, and indentation doesn't matter.
@@ -52,7 +52,7 @@ Each line is `TIME down BUTTON` or `TIME up BUTTON`. Times never decrease, and e
 | `a = macro dash` | Starts that macro. |
 | `a = none` | Does nothing, whatever the lower layers say. |
 | `a = tap esc hold layer nav` | Does one thing if it's released before the hold time, and another if not. Each is any of the above, but a tap can't open a layer. |
-| `… after 150` | Gives this hold its own time. |
+| `… after 150` | Gives this hold its own time. It goes before any `or`. |
 | `… or press` | It's also a hold as soon as another button goes down. |
 | `… or tap` | It's also a hold as soon as another button has gone down and come up. |
 | `a+b = …` | A chord of two or more buttons, with any of these meanings. |
@@ -77,13 +77,13 @@ Each line is `TIME down BUTTON` or `TIME up BUTTON`. Times never decrease, and e
 These are proved for every profile and recording, of the events that a finished replay hands to the report. The claims are on `run` in [src/replay.stet](src/replay.stet), and [src/rules.stet](src/rules.stet) defines their terms.
 - Once all buttons are up and the macros have ended, no key remains pressed.
 - The game has a key down exactly while some source holds it, so it sees each key go down and up by turns.
-- A press does what it was decided to mean, and nothing else: it takes its keys in order, opens its layer, or makes every move of its macro at that move's time.
+- A press does what it was decided to mean, and nothing else: it takes its keys in order, opens its layer, or makes every move of its macro at that move's time. It leaves a trace when it takes effect, even if no key moves then.
 - The first release of a press's or a chord's buttons undoes that, whatever the layers are by then. It lets go of the same keys in reverse, or closes that press's layer and leaves the others in their order. No other release has any effect on it, and none stops a macro.
 - Each press is looked up in the layers that earlier inputs left open, and those are the layers that a change of layers reports.
 - Every press is decided exactly once, alone or in a chord, in the order that they happened. Events are in order of time, and in the order of their inputs, except that a macro's later moves wait until they're due.
 - An event's delay is its time less its input's time, and for a macro, less how far into the macro it is. It's never negative, and never over the profile's longest hold time or chord time.
 - An input takes effect as soon as it's decided, unless it's marked as buffered. Then it takes effect later, just when the earlier press that it names is decided.
-- No press takes effect before it's decided, and it would be decided the same way whatever inputs came after that time. This is proved of each press, by `decide_ignores_future` in [src/gestures.stet](src/gestures.stet). That the whole replay up to some time is unchanged by later inputs is only tested.
+- No press takes effect before it's decided. Given the same open layers, it would be decided the same way whatever inputs came after that time (`decide_ignores_future` in [src/gestures.stet](src/gestures.stet)). A buffered press's layers can still depend on those inputs. That the whole replay up to some time is unchanged by later inputs is only tested.
 
 The proofs begin after the files are read, and stop before the table is printed. They don't say that a replay finishes. It's checked at run time that a source never takes a key twice or lets go of one that it doesn't hold, and that each layer and macro that's used exists.
 
