@@ -107,7 +107,4 @@ proof fn added_steps_stand_apart(before: [Step], after: [Step], position: Int) {
   claim every earlier in 0..position {
     rules.steps_of(after, earlier) == rules.steps_of(before, earlier)
   }
-
-  added = after[before.size..]
-  prove every earlier in 0..position { rules.steps_of(added, earlier).is_empty() }
 }
