@@ -58,10 +58,13 @@ pub fn Line.name(edit self, what: Str) -> Text {
 }
 
 pub fn Line.millis(edit self) -> Millis {
-  what = "a whole number of milliseconds from 0 to 10^15"
+  @number_up_to(max_millis, "a whole number of milliseconds from 0 to 10^15")
+}
+
+pub fn Line.number_up_to(edit self, limit: Int, what: Str) -> Int {
   word = @words.get(@position) else fail @expected(what)
   number = word.parse_digits(10) else fail @expected(what)
-  millis = Millis.of(number) else fail @expected(what)
+  if number > limit { fail @expected(what) }
   @position += 1
-  millis
+  number
 }

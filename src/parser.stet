@@ -3,7 +3,9 @@ import ./key_names
 import ./keyboard { Key }
 import ./lines { Line, Millis, Mistake }
 import ./macros { Draft }
-import ./profile { Action, Binding, Hold, Interruption, Layer, Profile }
+import ./profile {
+  Action, Binding, Hold, Interruption, KeyTime, KeyTimes, Layer, Profile, max_key_time,
+}
 import ./recording { Button }
 
 // Each of these begins an action or a part of one, so it can't be the name of a key.
@@ -11,6 +13,7 @@ const reserved_words: List<Text> = ["none", "layer", "macro", "tap", "hold"]
 
 const default_hold_time = 200
 const default_chord_time = 50
+const default_key_time = 0
 
 type Section = settings | layer(name: Text) | macro(name: Text)
 
@@ -24,6 +27,8 @@ type Parser {
   keys: Set<Key>,
   hold_time: Millis? = none,
   chord_time: Millis? = none,
+  key_time: KeyTime? = none,
+  own_key_times: Map<Key, KeyTime> = Map(),
   layers: Map<Text, Layer> = Map(),
   macros: Map<Text, Draft> = Map(),
   mentions: List<Mention> = [],
@@ -67,6 +72,7 @@ fn Parser.finish(take self) -> Profile {
     macros: Map.of_pairs(@macros.map((name, draft) => (copy name, draft.finish()))),
     base,
     chord_time: @chord_time else default_chord_time,
+    key_times: KeyTimes { general: @key_time else default_key_time, own: @own_key_times },
   }
 }
 
@@ -86,14 +92,33 @@ fn Parser.read_setting(edit self, edit line: Line) {
     read_time(edit line, edit @hold_time)
   } else if line.accept("chord-time") {
     read_time(edit line, edit @chord_time)
+  } else if line.accept("key-time") {
+    @read_key_time(edit line)
   } else {
-    fail line.expected("'buttons', 'keys', 'hold-time', 'chord-time', 'layer' or 'macro'")
+    fail line.expected(
+      "'buttons', 'keys', 'hold-time', 'chord-time', 'key-time', 'layer' or 'macro'"
+    )
   }
 }
 
 fn read_time(edit line: Line, edit setting: Millis?) {
   if setting is not none { fail line.mistake("this time is already set") }
   setting = line.millis()
+}
+
+// Reads "MS [KEY…]". With no keys, the time is for each key that has none of its own.
+fn Parser.read_key_time(edit self, edit line: Line) {
+  time = line.number_up_to(max_key_time, "a whole number of milliseconds from 0 to {max_key_time}")
+  if line.is_finished() {
+    if @key_time is not none { fail line.mistake("this time is already set") }
+    @key_time = time
+  }
+
+  while not line.is_finished() {
+    key = read_known_name(edit line, "key", @keys)
+    if @own_key_times.has(key) { fail line.mistake("the time of '{key}' is already set") }
+    @own_key_times[key] = time
+  }
 }
 
 // Adds the names on the rest of the line, which has to have at least one.
@@ -203,12 +228,17 @@ fn read_macro_line(edit line: Line, edit draft: Draft, known_keys: Set<Key>) {
 fn read_combination(edit line: Line, kind: Str, known: Set<Text>) -> List<Text> {
   var names = Set<Text>()
   loop {
-    name = line.name("a {kind}")
-    if not known.has(name) {
-      fail line.mistake("unknown {kind} '{name}' (declare it with '{kind}s')")
-    }
-
+    name = read_known_name(edit line, kind, known)
     if not names.add(name) { fail line.mistake("'{name}' is named twice") }
     if not line.accept("+") { return names.into_list() }
   }
+}
+
+fn read_known_name(edit line: Line, kind: Str, known: Set<Text>) -> Text {
+  name = line.name("a {kind}")
+  if not known.has(name) {
+    fail line.mistake("unknown {kind} '{name}' (declare it with '{kind}s')")
+  }
+
+  name
 }

@@ -86,8 +86,39 @@ test "a malformed tap-or-hold is refused" {
 }
 
 test "a time can only be set once" {
-  setting = each("hold-time", "chord-time")
+  setting = each("hold-time", "chord-time", "key-time")
   expect complaint("{setting} 1\n{setting} 2") == "2: this time is already set"
+}
+
+fn time_of(key: Key, settings: Str) -> Int {
+  parse("{settings}\nlayer base").key_times.time_of(key)
+}
+
+test "a key has its own time, higher or lower, or the general one, or 0" {
+  settings = each(
+    "key-time 17\nkey-time 40 esc tab\nkey-time 0 1",
+    "key-time 0 1\nkey-time 40 esc tab\nkey-time 17",
+  )
+  expect ["esc", "tab", "1", "x"].map(key => time_of(key, settings)) == [40, 40, 0, 17]
+  expect time_of("x", each("", "key-time 40 esc")) == 0
+}
+
+test "a key time is a whole number from 0 to 1000" {
+  expect time_of("x", each("key-time 1000", "key-time 1000 x")) == 1000
+  word = each("1001", "-1", "1.5", "17ms", "esc", "18446744073709551615")
+  expect complaint("key-time {word}")
+    == "1: expected a whole number of milliseconds from 0 to 1000, but found '{word}'"
+  expect complaint("key-time")
+    == "1: expected a whole number of milliseconds from 0 to 1000, but the line ends"
+}
+
+test "a key's time is given once, after the key is declared" {
+  expect complaint("key-time 0\nkey-time 0") == "2: this time is already set"
+  expect complaint("key-time 40 esc tab\nkey-time 40 tab") == "2: the time of 'tab' is already set"
+  expect complaint("key-time 40 esc esc") == "1: the time of 'esc' is already set"
+  expect time_of("mouse1", "keys mouse1\nkey-time 5 mouse1") == 5
+  expect complaint("key-time 5 mouse1\nkeys mouse1")
+    == "1: unknown key 'mouse1' (declare it with 'keys')"
 }
 
 test "a chord is a set of different buttons" {

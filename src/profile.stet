@@ -25,12 +25,22 @@ pub data Layer {
   chords: Map<List<Button>, Binding> = Map(),  // A chord's buttons are sorted.
 }
 
+pub const max_key_time = 1000
+
+// The least time that a key stays down, and stays up between presses.
+pub type KeyTime = Int where 0 <= it <= max_key_time
+
+pub data KeyTimes { general: KeyTime, own: Map<Key, KeyTime> }
+
+pub fn KeyTimes.time_of(self, key: Key) -> KeyTime { @own.get(key) else @general }
+
 pub data Profile {
   buttons: Set<Button>,
   layers: Map<Text, Layer>,
   macros: Map<Text, Macro>,
   base: Text,  // This layer is always open, at the bottom of the stack.
   chord_time: Millis,
+  key_times: KeyTimes,
 }
 
 pub spec fn Binding.waits_at_most(self, limit: Int) -> Bool {
