@@ -48,7 +48,49 @@ pub fn play(sample: Sample) -> Log {
     handheld.unblocked_by = none
   }
 
-  handheld.log
+  pace(handheld.log, sample)
+}
+
+// Passes the key events through a queue, whose head only leaves once its key has rested for long
+// enough. Rows in parentheses don't join it.
+fn pace(unpaced: Log, sample: Sample) -> Log {
+  var log = Log { keys_down: unpaced.keys_down }
+  var waiting = copy unpaced.rows, rest_left = Map<Text, Int>(), now = 0, last_event = ""
+  while not waiting.is_empty() {
+    var is_blocked = false
+    for row in waiting.take() {
+      if row.event.starts_with("(") {
+        if row.at == now { log.rows.push(row) } else { waiting.push(row) }
+        continue
+      }
+
+      head = unpaced.sent[log.sent.size]
+      if row.at > now or (rest_left.get(head.key) else 0) > 0 { is_blocked = true }
+      if is_blocked {
+        waiting.push(row)
+        continue
+      }
+
+      late = now - row.at
+      note = if late == 0 {
+        ""
+      } else if rest_left.get(head.key) == 0 {
+        "; held back {late} ms to keep {head.key} {if head.is_down { "up" } else { "down" }}"
+      } else {
+        "; held back {late} ms behind {last_event}"
+      }
+
+      log.rows.push(Row { ..row, at: now, delay: row.delay + late, reason: row.reason + note })
+      log.sent.push(Sent { ..head, at: now, delay: head.delay + late })
+      rest_left[head.key] = sample.key_time_of(head.key)
+      last_event = row.event
+    }
+
+    now += 1
+    for key in rest_left.keys() { rest_left.get_or_insert(key, 0) -= 1 }
+  }
+
+  log
 }
 
 fn Handheld.is_busy(self) -> Bool {

@@ -83,7 +83,7 @@ test "a damaged profile or recording is replayed or refused, with no panic" (
   position: u16,
   new_byte: u8?,
 ) {
-  sample = samples.generate(seed)
+  sample = samples.generate_paced(seed)
   var profile_text = sample.profile_text().into_bytes()
   var presses_text = sample.presses_text().into_bytes()
   edit damaged = if in_profile or presses_text.is_empty() { profile_text } else { presses_text }
@@ -104,4 +104,106 @@ test "the example in README.md" with scenarios {
     expect run_command("profile", input: example_presses)
       == CommandResult { stdout: example_output.utf8_lossy() }
   })
+}
+
+// Takes inputs such as "0 down a, 5 up a".
+fn expect_result(options: Str, profile: Str, inputs: Str, expected: CommandResult) {
+  scenarios.run(main, autostart: false, files: [("p.profile", profile.bytes)], () => {
+    expect run_command("{options} p.profile", input: inputs.replace(",", "\n")) == expected
+  })
+}
+
+test "an event that's held back says why, and its delay grows" with scenarios {
+  profile = """
+    buttons a b
+    key-time 17
+    layer base
+      a = tap ctrl+c hold alt
+      b = v
+    """
+  expected = """
+    time  event      delay  reason
+      80  down ctrl     80  a tapped for 80 ms in base
+      80  down c        80  a tapped for 80 ms in base
+      97  up c          17  a released, ending its tap in base; held back 17 ms to keep c down
+      97  up ctrl       17  a released, ending its tap in base; held back 17 ms to keep ctrl down
+      97  down v        12  b pressed in base; held back 12 ms behind up ctrl
+     150  up v           0  b released, ending its press in base
+
+    6 key events, delayed by at most 80 ms.
+    No key remains pressed.
+
+    """
+  expect_result("", profile, "0 down a, 80 up a, 85 down b, 150 up b", CommandResult {
+    stdout: expected,
+  })
+}
+
+test "rows in parentheses keep their times, and hold nothing back" with scenarios {
+  profile = """
+    buttons a b l r
+    key-time 30
+    layer base
+      a = shift
+      b = shift
+      l = layer nav
+      r = x
+    layer nav
+      r = home
+    """
+  expected = """
+    time  event               delay  reason
+       0  down shift              0  a pressed in base
+       2  (shift stays down)      0  b pressed in base; a holds it too
+       4  (shift stays down)      0  a released, ending its press in base; b holds it too
+      10  (layers: base nav)      0  l pressed in base
+      30  up shift               24  b released, ending its press in base; held back 24 ms to keep shift down
+      30  down home              18  r pressed in nav; held back 18 ms behind up shift
+      30  (layers: base)          0  l released, ending its press in base
+      60  up home                25  r released, ending its press in nav; held back 25 ms to keep home down
+
+    4 key events, delayed by at most 25 ms.
+    No key remains pressed.
+
+    """
+  expect_result(
+    "--all",
+    profile,
+    "0 down a, 2 down b, 4 up a, 6 up b, 10 down l, 12 down r, 30 up l, 35 up r",
+    CommandResult { stdout: expected },
+  )
+}
+
+test "a macro keeps its own clock when its first key is held back" with scenarios {
+  profile = """
+    buttons a b y
+    key-time 20
+    layer base
+      a = space
+      b = e
+      a+b = r
+      y = macro jump
+    macro jump
+      tap space for 70
+    """
+  expected = """
+    time  event       delay  reason
+      30  down space     30  a pressed in base; waited 30 ms for a chord
+      50  up space       20  a released, ending its press in base; held back 20 ms to keep space down
+      70  down space     35  y pressed in base, starting macro jump; held back 35 ms to keep space up
+     105  up space        0  70 ms into macro jump (y at 35)
+
+    4 key events, delayed by at most 35 ms.
+    No key remains pressed.
+
+    """
+  expect_result("", profile, "0 down a, 30 up a, 35 down y, 60 up y", CommandResult {
+    stdout: expected,
+  })
+}
+
+test "a key's time can't be given twice" with scenarios {
+  profile = "buttons a\nkey-time 17\nkey-time 40 esc tab\nkey-time 30 tab\nlayer base\n  a = tab\n"
+  stderr = "layers: p.profile:4: the time of 'tab' is already set\n"
+  expect_result("", profile, "0 down a", CommandResult { exit_code: 1, stderr })
 }

@@ -1,19 +1,27 @@
 // Plays a timeline on the keyboard, to find out what the game receives.
 import ./gestures { Gesture }
 import ./keyboard { Key, Keyboard, Outcome }
-import ./profile { Profile }
+import ./pacing { Holdback, Pacer }
+import ./profile { KeyTimes, Profile }
 import ./recording { Recording, presses }
 import ./rules
 import ./timeline { Step, Timeline, open_holds }
 
-// Only a step that changes a key has an outcome.
-pub data Entry { step: Step, outcome: Outcome? }
+// Only a step that changes a key has an outcome, and only one that's sent can be held back.
+pub data Entry { step: Step, outcome: Outcome?, holdback: Holdback? }
 
+// The entries are in the order of their steps, which is the order that the game hears of them.
 pub data Replay { gestures: List<Gesture>, entries: List<Entry>, keys_down: List<Key> }
 
 pub spec fn Replay.steps(self) -> [Step] { @entries.map(entry => entry.step) }
 
 pub fn Entry.is_sent(self) -> Bool { @outcome is some(:sent) }
+
+// These include any holding back, which the step's own time and delay don't.
+pub fn Entry.at(self) -> Int { @holdback?.until else @step.at }
+pub fn Entry.delay(self) -> Int { @step.delay + @held_back_by() }
+
+pub fn Entry.held_back_by(self) -> Int { @at() - @step.at }
 
 // How many more times the game has seen `key` go down than come up.
 pub spec fn seen_down(entries: [Entry], key: Key) -> Int {
@@ -83,10 +91,10 @@ pub fn run(profile: Profile, recording: Recording) -> Replay {
   // only those up to its `decided_at` count, as `gestures.decide_ignores_future` shows.
   claim rules.follow_open_layers(result.gestures, profile, recording.inputs)
 
-  play(timeline.plan(profile, recording))
+  play(timeline.plan(profile, recording), profile.key_times)
 }
 
-fn play(take planned: Timeline) -> Replay {
+fn play(take planned: Timeline, key_times: KeyTimes) -> Replay {
   claim result.steps() == old planned.steps
   claim result.gestures == old planned.gestures
 
@@ -102,7 +110,7 @@ fn play(take planned: Timeline) -> Replay {
   }
 
   spec steps = planned.steps
-  var keyboard = Keyboard(), entries = List<Entry>()
+  var keyboard = Keyboard(), pacer = Pacer(), entries = List<Entry>()
   for done, step in take planned.steps {
     invariant entries.map(entry => entry.step) == steps[..done]
     invariant every key: Key { keyboard.holder_count(key) == open_holds(steps[..done], key) }
@@ -119,7 +127,13 @@ fn play(take planned: Timeline) -> Replay {
       :layers(_) | :nothing => none
     }
 
-    entries.push(Entry { step, outcome })
+    holdback = if outcome is some(:sent) and step.change is :key(_, key) {
+      pacer.send(done, step.at, key, key_times.time_of(key))
+    } else {
+      none
+    }
+
+    entries.push(Entry { step, outcome, holdback })
   }
 
   Replay { gestures: planned.gestures, entries, keys_down: keyboard.keys_down() }

@@ -9,7 +9,7 @@ fn received(profile_text: Str, inputs: Str) -> Text {
   var events = List<Text>()
   for entry in replay.entries {
     if entry.is_sent() and entry.step.change is :key(direction, key) {
-      events.push("{entry.step.at} {direction.name} {key}")
+      events.push("{entry.at()} {direction.name} {key}")
     }
   }
 
@@ -233,6 +233,17 @@ test "a macro keeps running while a press is undecided, and goes first in a tie"
     == "0 down shift, 0 down h, 10 up h, 20 down i, 20 up i, 20 up shift, 20 down esc, 20 up esc"
 }
 
+test "a key stays down, and then up, for its key time and no longer" {
+  paced = "key-time 17\nlayer base\na = x"
+  expect received(paced, "0 down a, 17 up a, 34 down a") == "0 down x, 17 up x, 34 down x"
+  expect received(paced, "0 down a, 16 up a, 33 down a") == "0 down x, 17 up x, 34 down x"
+}
+
+test "a new press of a key that's only being kept down is a separate stroke" {
+  expect received("key-time 17\nlayer base\na = x\nb = x", "0 down a, 1 up a, 2 down b, 3 up b")
+    == "0 down x, 17 up x, 34 down x, 51 up x"
+}
+
 fn replay_sample(sample: Sample) -> Replay {
   mapping = parser.parse(sample.profile_text())
   run(mapping, recording.parse(sample.presses_text(), mapping.buttons))
@@ -274,6 +285,22 @@ test "the past doesn't depend on what's pressed later" (seed: u64) {
     shorter = replay_sample(Sample { ..whole, events: whole.events[..kept] })
     expect shorter.entries.filter(entry => entry.step.at < first_dropped.at)
       == entries.filter(entry => entry.step.at < first_dropped.at)
+  }
+}
+
+test "key times only delay key events, and leave no press or gap too short" (seed: u64) {
+  sample = samples.generate_paced(seed)
+  paced = replay_sample(sample).entries
+  expect paced.map(entry => Entry { ..entry, holdback: none })
+    == replay_sample(samples.generate(seed)).entries
+
+  var moved_at = Map<Text, Int>(), now = 0
+  for entry in paced {
+    if entry.is_sent() and entry.step.change is :key(_, key) {
+      expect entry.at() >= max(now, entry.step.at)
+      now = entry.at()
+      if moved_at.put(key, now) is some(before) { expect now - before >= sample.key_time_of(key) }
+    }
   }
 }
 

@@ -7,10 +7,15 @@ import ./timeline { Step }
 
 // With `show_all`, it also lists the steps that the game doesn't hear of, in parentheses.
 pub fn render(played: Replay, presses: Recording, show_all: Bool) -> Text {
+  // A key event that's held back is passed by rows in parentheses. Ties have to keep their order.
+  var positions = List.filled_by(played.entries.size, position => position)
+  positions.sort_by_int(position => played.entries[position].at())
+
   var rows: List<List<Text>> = [["time", "event", "delay", "reason"]]
-  for entry in played.entries {
+  for position in positions {
+    entry = played.entries[position]
     if show_all or entry.is_sent() {
-      rows.push(["{entry.step.at}", event(entry), "{entry.step.delay}", reason(played, entry)])
+      rows.push(["{entry.at()}", event(entry), "{entry.delay()}", reason(played, entry)])
     }
   }
 
@@ -34,6 +39,14 @@ fn reason(played: Replay, entry: Entry) -> Text {
 
   if entry.outcome is some(:absorbed(holder)) {
     text.add("; {source_name(played.gestures[holder])} holds it too")
+  }
+
+  if entry.holdback is some(holdback) and entry.step.change is :key(direction, key) {
+    text.add("; held back {entry.held_back_by()} ms ")
+    text.add(match holdback.cause {
+      :key_time => "to keep {key} {if direction is :up { "down" } else { "up" }}"
+      :behind(earlier) => "behind {event(played.entries[earlier])}"
+    })
   }
 
   text
@@ -91,7 +104,7 @@ fn summary(played: Replay, presses: Recording) -> Text {
   count = played.entries.count(entry => entry.is_sent())
   var text = count.with_noun("key event", "key events")
   delays =
-    played.entries.filter_map(entry => if entry.is_sent() { some(entry.step.delay) } else { none })
+    played.entries.filter_map(entry => if entry.is_sent() { some(entry.delay()) } else { none })
   if delays.max() is some(longest) { text.add(", delayed by at most {longest} ms") }
   text.add(".\n")
   if not presses.still_down.is_empty() {

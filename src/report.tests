@@ -107,20 +107,43 @@ fn expected_summary(sample: Sample, log: Log) -> Text {
   text + "Keys still pressed: {log.keys_down.keys().sorted().join(" ")}\n"
 }
 
+fn expect_as_modeled(sample: Sample, show_all: Bool) {
+  log = handheld.play(sample)
+  expected = log.rows.filter(row => show_all or not row.event.starts_with("("))
+  (table, ending) = printed(sample.profile_text(), sample.presses_text(), show_all)
+  expect table.size == expected.size
+  for index, row in expected { expect row.wordings().has(table[index]) }
+  expect ending == expected_summary(sample, log)
+}
+
 test "every row, reason and summary is what a handheld with a real buffer would log" (seed: u64) {
   for variation in 0..8 {
     // Half of the recordings stop partway, with buttons still down.
     var sample = samples.generate(seed *% 8 +% u64(variation))
     if variation >= 4 { sample.events.truncate(sample.events.size * variation / 8) }
-    show_all = variation % 4 != 0
-
-    log = handheld.play(sample)
-    expected = log.rows.filter(row => show_all or not row.event.starts_with("("))
-    (table, ending) = printed(sample.profile_text(), sample.presses_text(), show_all)
-    expect table.size == expected.size
-    for index, row in expected { expect row.wordings().has(table[index]) }
-    expect ending == expected_summary(sample, log)
+    expect_as_modeled(sample, show_all: variation % 4 != 0)
   }
+}
+
+test "with key times, they're what it would log with a queue before the game" (seed: u64) {
+  for variation in 0..4 {
+    var sample = samples.generate_paced(seed *% 4 +% u64(variation))
+    if variation >= 2 { sample.events.truncate(sample.events.size * variation / 4) }
+    expect_as_modeled(sample, show_all: variation % 2 != 0)
+  }
+}
+
+test "a key's own time is named in a tie, even if it's 0" {
+  expect rows("key-time 9 x\nlayer base\na = x\nb = y", "0 down a, 1 up a, 2 down b, 3 up b")[2..]
+    == [
+      "9 down y 7 b pressed in base; held back 7 ms behind up x",
+      "9 up y 6 b released, ending its press in base; held back 6 ms to keep y down",
+    ]
+}
+
+test "holding back comes last in a reason, and adds to the wait in the buffer" {
+  expect rows("key-time 50\n{dual}", "0 down a, 5 down l, 10 up a, 30 up l")[2]
+    == "50 up x 40 a released, ending its press in base; buffered until l was decided; held back 20 ms to keep x down"
 }
 
 test "a press that starts a macro has a row, even if no key moves at first" {

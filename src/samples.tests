@@ -29,6 +29,8 @@ pub data Sample {
   rules: List<Rule>,
   macros: List<List<MacroLine>>,
   events: List<Event>,
+  key_time: Int? = none,
+  own_key_times: List<(Text, Int)> = [],
 }
 
 const all_buttons: List<Text> = ["a", "b", "c", "d", "e"]
@@ -45,6 +47,25 @@ pub fn generate(seed: u64) -> Sample {
     macros: List.filled_by(macro_count, _ => random_macro(edit rng)),
     events: random_events(edit rng),
   }
+}
+
+// The same sample as `generate` gives, with some key times.
+pub fn generate_paced(seed: u64) -> Sample {
+  var rng = random.new(~seed)
+  longest = 1 + rng.below(8)
+  key_time = optional_time(edit rng, longest + 1)
+  count = rng.below(all_keys.size + 1)
+  keys = pick(edit rng, all_keys, count)
+  own_key_times = keys.map(key => (copy key, rng.below(longest + 1)))
+  Sample { ..generate(seed), key_time, own_key_times }
+}
+
+pub fn Sample.key_time_of(self, key: Text) -> Int {
+  for (named, time) in @own_key_times {
+    if named == key { return time }
+  }
+
+  @key_time else 0
 }
 
 pub fn Sample.hold_time_of(self, rule: Rule) -> Int { rule.after else @hold_time }
@@ -157,6 +178,8 @@ fn meaning_text(rule: Rule) -> Text {
 
 pub fn Sample.profile_text(self) -> Text {
   var text = "buttons {all_buttons.join(" ")}\nchord-time {@chord_time}\nhold-time {@hold_time}\n"
+  if @key_time is some(time) { text.add("key-time {time}\n") }
+  for (key, time) in @own_key_times { text.add("key-time {time} {key}\n") }
   for layer in 0..layer_count {
     text.add("layer l{layer}\n")
     for rule in @rules {
