@@ -207,3 +207,123 @@ test "a key's time can't be given twice" with scenarios {
   stderr = "layers: p.profile:4: the time of 'tab' is already set\n"
   expect_result("", profile, "0 down a", CommandResult { exit_code: 1, stderr })
 }
+
+test "--poll lists the presses and gaps that are too short, and exits with 4" with scenarios {
+  profile = """
+    buttons a b l
+    layer base
+      a = space
+      b = e
+      l = tap tab hold shift
+    """
+  expected = """
+    time  event       delay  reason
+       0  down space      0  a pressed in base
+       8  down tab        6  l tapped for 6 ms in base
+       8  up tab          0  l released, ending its tap in base
+      10  up space        0  a released, ending its press in base
+      40  down e          0  b pressed in base
+      57  up e            0  b released, ending its press in base
+      62  down e          0  b pressed in base
+
+    7 key events, delayed by at most 6 ms.
+    Buttons still down: b
+    Keys still pressed: e
+    A game that polls every 17 ms could miss:
+      space down for 10 ms at 0
+      tab down for 0 ms at 8
+      e up for 5 ms at 57
+
+    """
+  expect_result(
+    "--poll 17",
+    profile,
+    "0 down a, 2 down l, 8 up l, 10 up a, 40 down b, 57 up b, 62 down b",
+    CommandResult { exit_code: 4, stdout: expected },
+  )
+}
+
+test "--poll lists nothing if the key time is as long" with scenarios {
+  profile = """
+    buttons a b l
+    key-time 17
+    layer base
+      a = space
+      b = e
+      l = tap tab hold shift
+    """
+  expected = """
+    time  event       delay  reason
+       0  down space      0  a pressed in base
+       8  down tab        6  l tapped for 6 ms in base
+      25  up tab         17  l released, ending its tap in base; held back 17 ms to keep tab down
+      25  up space       15  a released, ending its press in base; held back 15 ms behind up tab
+      40  down e          0  b pressed in base
+      57  up e            0  b released, ending its press in base
+      74  down e         12  b pressed in base; held back 12 ms to keep e up
+
+    7 key events, delayed by at most 17 ms.
+    Buttons still down: b
+    Keys still pressed: e
+    A game that polls every 17 ms misses nothing.
+
+    """
+  expect_result(
+    "--poll 17",
+    profile,
+    "0 down a, 2 down l, 8 up l, 10 up a, 40 down b, 57 up b, 62 down b",
+    CommandResult { stdout: expected },
+  )
+}
+
+test "--poll lists the keys whose own times are too short" with scenarios {
+  profile = """
+    buttons a
+    keys mouse1
+    key-time 40 enter
+    key-time 0 t mouse1
+    key-time 20
+    layer base
+      a = macro chat
+    macro chat
+      tap t
+      tap g
+      tap g
+      tap enter
+    """
+  expected = """
+    time  event       delay  reason
+     100  down t          0  a pressed in base, starting macro chat
+     100  up t            0  a pressed in base, starting macro chat
+     100  down g          0  a pressed in base, starting macro chat
+     120  up g           20  a pressed in base, starting macro chat; held back 20 ms to keep g down
+     140  down g         40  a pressed in base, starting macro chat; held back 40 ms to keep g up
+     160  up g           60  a pressed in base, starting macro chat; held back 60 ms to keep g down
+     160  down enter     60  a pressed in base, starting macro chat; held back 60 ms behind up g
+     200  up enter      100  a pressed in base, starting macro chat; held back 100 ms to keep enter down
+
+    8 key events, delayed by at most 100 ms.
+    No key remains pressed.
+    A game that polls every 25 ms could miss:
+      t down for 0 ms at 100
+      g down for 20 ms at 100
+      g up for 20 ms at 120
+      g down for 20 ms at 140
+
+    """
+  expect_result("--poll 25", profile, "100 down a, 130 up a", CommandResult {
+    exit_code: 4,
+    stdout: expected,
+  })
+}
+
+test "--poll takes a whole number from 1 to 1000" with scenarios {
+  with_tool(() => {
+    expect run_command("profile presses --poll 1").exit_code == 0
+    expect run_command("profile presses --poll 1000").exit_code == 4
+
+    value = each("0", "1001", "-1", "1.5", "1e2", "0x11", "17ms", "99999999999999999999", "")
+    refused = run_command("profile presses --poll {value}")
+    expect refused.exit_code == 2 and refused.stdout == "" and refused.stderr.contains("--poll")
+  })
+}

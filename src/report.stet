@@ -1,6 +1,7 @@
 // Words a replay as a table, with a reason for each event.
 import unicode
 import ./gestures { Gesture }
+import ./polling { Check }
 import ./recording { Recording }
 import ./replay { Entry, Replay }
 import ./timeline { Step }
@@ -115,6 +116,18 @@ fn summary(played: Replay, presses: Recording) -> Text {
     text.add("No key remains pressed.\n")
   } else {
     text.add("Keys still pressed: {played.keys_down.sorted().join(" ")}\n")
+  }
+
+  text
+}
+
+pub fn render_check(check: Check) -> Text {
+  game = "A game that polls every {check.interval} ms"
+  if check.misses.is_empty() { return "{game} misses nothing.\n" }
+
+  var text = "{game} could miss:\n"
+  for span in check.misses {
+    text.add("  {span.key} {span.direction.name} for {span.length} ms at {span.at}\n")
   }
 
   text

@@ -24,6 +24,9 @@ expect_exit 0 "$PROGRAM" profile < presses
 expect_text out '30  up enter'
 expect_text out 'No key remains pressed.'
 
+expect_exit 4 "$PROGRAM" --poll 31 profile presses
+expect_text out '  enter down for 30 ms at 0'
+
 expect_exit 1 "$PROGRAM" profile profile
 expect_text err 'profile:1: expected a whole number'
 
@@ -34,6 +37,7 @@ expect_text err 'no such file or folder'
 if [ -c /dev/full ]; then
   expect_exit 3 sh -c '"$PROGRAM" profile presses > /dev/full'
   expect_text err 'the output is incomplete'
+  expect_exit 3 sh -c '"$PROGRAM" --poll 31 profile presses > /dev/full'
 fi
 
 expect_exit 0 "$PROGRAM" --help

@@ -1,0 +1,61 @@
+import ./handheld { Sent }
+import ./parser
+import ./samples { Sample }
+
+fn misses(profile_text: Str, presses_text: Str, interval: Interval) -> List<Span> {
+  mapping = parser.parse(profile_text)
+  played = replay.run(mapping, recording.parse(presses_text, mapping.buttons))
+  check(played.entries, interval).misses
+}
+
+// Takes inputs such as "0 down a, 5 up a".
+fn misses_at_17(inputs: Str) -> List<Text> {
+  misses("buttons a b c\nlayer base\na = x\nb = x\nc = y", inputs.replace(",", "\n"), 17)
+    .map(span => "{span.key} {span.direction.name} {span.length} at {span.at}")
+}
+
+test "a press or a gap that lasts as long as the interval isn't missed" {
+  expect misses_at_17("0 down a, 17 up a, 34 down a").is_empty()
+  expect misses_at_17("0 down a, 16 up a, 32 down a") == ["x down 16 at 0", "x up 16 at 16"]
+}
+
+test "a press that never ends isn't missed, and nor is the time before the first" {
+  expect misses_at_17(each("", "1 down a")).is_empty()
+}
+
+test "a key that two buttons hold has one press" {
+  expect misses_at_17("0 down a, 1 down b, 2 up a, 20 up b").is_empty()
+}
+
+test "misses that begin in the same millisecond are in the order of their events" {
+  expect misses_at_17("0 down c, 0 down a, 1 up a, 2 up c") == ["y down 2 at 0", "x down 1 at 0"]
+}
+
+fn short_spans(events: [Sent], interval: Int) -> List<Span> {
+  var spans = List<Span>()
+  for index, event in events {
+    next = events[index + 1..].first_where(later => later.key == event.key) else continue
+    direction: Direction = if event.is_down { :down } else { :up }
+    spans.push(Span { key: event.key, direction, at: event.at, length: next.at - event.at })
+  }
+
+  spans.filter(span => span.length < interval)
+}
+
+test "the misses are the short presses and gaps in what a handheld would send" (seed: u64) {
+  for sample in [samples.generate(seed), samples.generate_paced(seed)] {
+    sent = handheld.play(sample).sent
+    for interval in [1, 3, 8, 1000] {
+      expect misses(sample.profile_text(), sample.presses_text(), interval)
+        == short_spans(sent, interval)
+    }
+  }
+}
+
+test "nothing is missed if every key's time is at least the interval" (
+  seed: u64,
+  interval: Interval,
+) {
+  sample = Sample { ..samples.generate(seed), key_time: interval, own_key_times: [("x", 1000)] }
+  expect misses(sample.profile_text(), sample.presses_text(), interval).is_empty()
+}
