@@ -1,4 +1,6 @@
 // Plays a timeline on the keyboard, to find out what the game receives.
+part proofs/holding_back
+
 import ./gestures { Gesture }
 import ./keyboard { Key, Keyboard, Outcome }
 import ./pacing { Holdback, Pacer }
@@ -91,7 +93,23 @@ pub fn run(profile: Profile, recording: Recording) -> Replay {
   // only those up to its `decided_at` count, as `gestures.decide_ignores_future` shows.
   claim rules.follow_open_layers(result.gestures, profile, recording.inputs)
 
-  play(timeline.plan(profile, recording), profile.key_times)
+  // No press or gap is shorter than its key's time, and no event is later than it has to be.
+  claim rules.keep_key_times(result.entries, profile.key_times)
+  claim rules.wait_only_as_needed(result.entries, profile.key_times)
+
+  // Holding back is part of the delay, and there's none unless some key has a time.
+  claim every entry in result.entries {
+    entry.delay()
+      == entry.at() - rules.offset(entry.step.cause) - recording.inputs[entry.step.input].at
+  }
+
+  claim if (every key: Key { profile.key_times.time_of(key) == 0 }) {
+    every entry in result.entries { entry.holdback is none }
+  }
+
+  played = play(timeline.plan(profile, recording), profile.key_times)
+  proof none_held_back_without_times(played.entries, profile.key_times)
+  played
 }
 
 fn play(take planned: Timeline, key_times: KeyTimes) -> Replay {
@@ -109,6 +127,9 @@ fn play(take planned: Timeline, key_times: KeyTimes) -> Replay {
     result.keys_down.has(key) == (seen_down(result.entries, key) == 1)
   }
 
+  claim rules.keep_key_times(result.entries, key_times)
+  claim rules.wait_only_as_needed(result.entries, key_times)
+
   spec steps = planned.steps
   var keyboard = Keyboard(), pacer = Pacer(), entries = List<Entry>()
   for done, step in take planned.steps {
@@ -121,6 +142,10 @@ fn play(take planned: Timeline, key_times: KeyTimes) -> Replay {
     invariant every key: Key {
       every count in 0..=entries.size { mirrors(entries[..count], steps[..count], key) }
     }
+
+    invariant remembers(pacer, entries, key_times)
+    invariant rules.keep_key_times(entries, key_times)
+    invariant rules.wait_only_as_needed(entries, key_times)
 
     outcome: Outcome? = match step.change {
       :key(direction, key) => keyboard.apply(step.source, direction, key)

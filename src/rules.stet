@@ -2,8 +2,9 @@
 import ./gestures { Gesture, decide }
 import ./keyboard { Key, Source }
 import ./macros { Move }
-import ./profile { Action, Profile, Stack }
+import ./profile { Action, KeyTimes, Profile, Stack }
 import ./recording { Button, Direction, Input, is_down_after, is_in_order, presses }
+import ./replay { Entry }
 import ./timeline { Cause, Step }
 
 // How long after its input took effect a step comes. Only a macro goes on after that.
@@ -178,4 +179,47 @@ pub spec fn follow_open_layers(gestures: [Gesture], profile: Profile, inputs: [I
   every gesture in gestures {
     is_decided_under(gesture, open_layers(gestures, inputs, gesture.position), profile, inputs)
   }
+}
+
+// The game hears `key` go down or come up.
+pub spec fn sends(entry: Entry, key: Key) -> Bool {
+  entry.is_sent() and entry.step.change is :key(_, moved) and moved == key
+}
+
+// Key events are sent in their order, and those of one key are at least its key time apart.
+pub spec fn keep_key_times(entries: [Entry], times: KeyTimes) -> Bool {
+  every j, later in entries {
+    every earlier in entries[..j] {
+      if earlier.is_sent() and later.is_sent() and later.step.change is :key(_, key) {
+        later.at() - earlier.at() >= if sends(earlier, key) { times.time_of(key) } else { 0 }
+      }
+    }
+  }
+}
+
+// An entry keeps its step's time, unless it's a key event that couldn't go sooner after those
+// `before` it. It names its own key's time if that ran out just then, and else the last key event.
+pub spec fn waits_only_as_needed(entry: Entry, before: [Entry], times: KeyTimes) -> Bool {
+  holdback = entry.holdback else return entry.at() == entry.step.at
+  :key(_, key) = entry.step.change else return false
+  key_time_ran_out = any earlier in before {
+    sends(earlier, key) and entry.at() == earlier.at() + times.time_of(key)
+  }
+
+  entry.is_sent() and entry.at() > entry.step.at and match holdback.cause {
+    :key_time => key_time_ran_out
+    :behind(position) => not key_time_ran_out
+      and is_last_sent(before, position)
+      and entry.at() == before[position].at()
+  }
+}
+
+pub spec fn is_last_sent(entries: [Entry], position: Size) -> Bool {
+  position < entries.size
+    and entries[position].is_sent()
+    and every i in position + 1..entries.size { not entries[i].is_sent() }
+}
+
+pub spec fn wait_only_as_needed(entries: [Entry], times: KeyTimes) -> Bool {
+  every i, entry in entries { waits_only_as_needed(entry, entries[..i], times) }
 }
