@@ -11,7 +11,7 @@ fn misses(profile_text: Str, presses_text: Str, interval: Interval) -> List<Span
 // Takes inputs such as "0 down a, 5 up a".
 fn misses_at_17(inputs: Str) -> List<Text> {
   misses("buttons a b c\nlayer base\na = x\nb = x\nc = y", inputs.replace(",", "\n"), 17)
-    .map(span => "{span.key} {span.direction.name} {span.length} at {span.at}")
+    .map(span => "{span.key} {span.direction.name} {span.length()} at {span.at}")
 }
 
 test "a press or a gap that lasts as long as the interval isn't missed" {
@@ -36,10 +36,10 @@ fn short_spans(events: [Sent], interval: Int) -> List<Span> {
   for index, event in events {
     next = events[index + 1..].first_where(later => later.key == event.key) else continue
     direction: Direction = if event.is_down { :down } else { :up }
-    spans.push(Span { key: event.key, direction, at: event.at, length: next.at - event.at })
+    spans.push(Span { key: event.key, direction, at: event.at, ends_at: next.at })
   }
 
-  spans.filter(span => span.length < interval)
+  spans.filter(span => span.length() < interval)
 }
 
 test "the misses are the short presses and gaps in what a handheld would send" (seed: u64) {

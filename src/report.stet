@@ -127,7 +127,7 @@ pub fn render_check(check: Check) -> Text {
 
   var text = "{game} could miss:\n"
   for span in check.misses {
-    text.add("  {span.key} {span.direction.name} for {span.length} ms at {span.at}\n")
+    text.add("  {span.key} {span.direction.name} for {span.length()} ms at {span.at}\n")
   }
 
   text
