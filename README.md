@@ -22,7 +22,7 @@ time  event       delay  reason
 No key remains pressed.
 ```
 
-Times and delays are in milliseconds. A delay counts from the press or release behind the event, and from the first press of a chord. A macro's events all have the delay of its start.
+Times and delays are in milliseconds. A delay counts from the press or release behind the event, and from the first press of a chord. A macro's events all have the delay of its start. An event that's held back for a key time adds that to its delay.
 
 `--all` adds what the game doesn't hear of, such as a change of layers, or a key that stays down because another source holds it. With no file of presses, it reads standard input:
 
@@ -30,7 +30,52 @@ Times and delays are in milliseconds. A delay counts from the press or release b
 printf '0 down l\n30 down a\n60 up a\n90 up l\n' | out/layers --all examples/handheld.profile
 ```
 
-It exits with 1 for a mistake in either file, and names the line. A wrong option or an unreadable file gives 2, and output that can't be written gives 3.
+It exits with 1 for a mistake in either file, and names the line. A wrong option or an unreadable file gives 2, output that can't be written gives 3, and anything that `--poll` lists gives 4.
+
+## Games that poll
+Many games read the keyboard once a frame, so they can miss a short press, or a short gap between two presses of one key. `--poll 17` lists each one that's shorter than 17 ms, and then exits with 4. It takes a time from 1 to 1000, and changes no event.
+
+```
+$ out/layers --poll 17 examples/handheld.profile examples/taps.presses
+time  event       delay  reason
+  80  down tab       80  l tapped for 80 ms in base
+  80  up tab          0  l released, ending its tap in base
+ 125  down space     40  a pressed in base; waited 40 ms for a chord
+ 125  up space        0  a released, ending its press in base
+ 380  down tab       80  l tapped for 80 ms in base
+ 380  up tab          0  l released, ending its tap in base
+ 385  down w          0  up pressed in base
+ 500  up w            0  up released, ending its press in base
+
+8 key events, delayed by at most 80 ms.
+No key remains pressed.
+A game that polls every 17 ms could miss:
+  tab down for 0 ms at 80
+  space down for 0 ms at 125
+  tab down for 0 ms at 380
+```
+
+The cure is the setting `key-time 17`, which is the least time that each key stays down, and stays up between presses:
+
+```
+$ (echo 'key-time 17'; cat examples/handheld.profile) > out/paced.profile
+$ out/layers --poll 17 out/paced.profile examples/taps.presses
+time  event       delay  reason
+  80  down tab       80  l tapped for 80 ms in base
+  97  up tab         17  l released, ending its tap in base; held back 17 ms to keep tab down
+ 125  down space     40  a pressed in base; waited 40 ms for a chord
+ 142  up space       17  a released, ending its press in base; held back 17 ms to keep space down
+ 380  down tab       80  l tapped for 80 ms in base
+ 397  up tab         17  l released, ending its tap in base; held back 17 ms to keep tab down
+ 397  down w         12  up pressed in base; held back 12 ms behind up tab
+ 500  up w            0  up released, ending its press in base
+
+8 key events, delayed by at most 80 ms.
+No key remains pressed.
+A game that polls every 17 ms misses nothing.
+```
+
+The game gets the same key events in the same order. Each is held back until the one before it has been sent, and its own key's time has passed since that key last moved. Taps, holds, chords and layers are decided as they would be without it, and macros keep their own clocks. If a key is pressed faster than its time allows, the delay builds up for every key, until there's a pause.
 
 ## Presses
 Each line is `TIME down BUTTON` or `TIME up BUTTON`. Times never decrease, and each button goes down and up by turns. In both kinds of file, `#` begins a comment, and indentation doesn't matter.
@@ -44,6 +89,8 @@ Each line is `TIME down BUTTON` or `TIME up BUTTON`. Times never decrease, and e
 | `keys mouse1` | Outputs to add to [the standard keys](src/key_names.stet). |
 | `hold-time 200` | How long a press takes to become a hold. This is the default. |
 | `chord-time 50` | How long a chord's first press waits for the rest. This is the default. |
+| `key-time 17` | The least time that each key stays down, and stays up between presses, from 0 to 1000. The default is 0. |
+| `key-time 40 esc tab` | Gives these keys their own time, higher or lower, whichever line comes first. |
 
 | Under `layer NAME` | Meaning |
 |-|-|
@@ -74,8 +121,8 @@ Each line is `TIME down BUTTON` or `TIME up BUTTON`. Times never decrease, and e
 [NOTES.md](NOTES.md) has the finer rules.
 
 ## What's proved, and what's tested
-These are proved for every profile and recording, of the events that a finished replay hands to the report. The claims are on `run` in [src/replay.stet](src/replay.stet), and [src/rules.stet](src/rules.stet) defines their terms.
-- Once all buttons are up and the macros have ended, no key remains pressed.
+These are proved for every profile and recording, of the events that a finished replay hands to the report. The claims are on `run` in [src/replay.stet](src/replay.stet), and [src/rules.stet](src/rules.stet) defines their terms. In this first list, times and delays are those before any holding back.
+- Once all buttons are up, the macros have ended and every event has been sent, no key remains pressed.
 - The game has a key down exactly while some source holds it, so it sees each key go down and up by turns.
 - A press does what it was decided to mean, and nothing else: it takes its keys in order, opens its layer, or makes every move of its macro at that move's time. It leaves a trace when it takes effect, even if no key moves then.
 - The first release of a press's or a chord's buttons undoes that, whatever the layers are by then. It lets go of the same keys in reverse, or closes that press's layer and leaves the others in their order. No other release has any effect on it, and none stops a macro.
@@ -85,13 +132,19 @@ These are proved for every profile and recording, of the events that a finished 
 - An input takes effect as soon as it's decided, unless it's marked as buffered. Then it takes effect later, just when the earlier press that it names is decided.
 - No press takes effect before it's decided. Given the same open layers, it would be decided the same way whatever inputs came after that time (`decide_ignores_future` in [src/gestures.stet](src/gestures.stet)). A buffered press's layers can still depend on those inputs. That the whole replay up to some time is unchanged by later inputs is only tested.
 
+These are proved of key times, and of `--poll` (`check` in [src/polling.stet](src/polling.stet)).
+- Key events are sent in their order, and no press of a key, or gap between its presses, is shorter than its key time.
+- Only key events are held back, and none is if every key's time is 0. One that's held back is sent just as its own key's time runs out, or else together with the key event before it. It records which, and its delay grows by the wait.
+- `--poll N` finds every press and gap that's shorter than N as sent, and no other, in the order that they begin. It finds none if every key's time is at least N.
+
 The proofs begin after the files are read, and stop before the table is printed. They don't say that a replay finishes. It's checked at run time that a source never takes a key twice or lets go of one that it doesn't hold, and that each layer and macro that's used exists.
 
 The rest is only tested:
 - Reading the files, which includes turning a macro's lines into moves.
 - Which binding or chord a press gets from the open layers, and whether it's a tap or a hold. Nor is it proved that a press is decided as early as it could be, or waits as long as the profile says.
-- The wording of each reason, the table, the summary and the exit codes.
+- Which time each key gets from the `key-time` lines, and that presses are decided the same with and without them.
+- The wording of each reason, the table and the order of its rows, the summary, the wording of `--poll`'s list, and the exit codes.
 
-The tests compare random replays with a separate model that ticks once a millisecond and keeps a real buffer. They compare every printed row, with its delay and reason, and the summary.
+The tests compare random replays with a separate model that ticks once a millisecond and keeps a real buffer, and a queue for key times. They compare every printed row, with its delay and reason, the summary, and what `--poll` finds.
 
 A million inputs through the example profile take about a second and a half, and 650 MB.

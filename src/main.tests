@@ -106,6 +106,19 @@ test "the example in README.md" with scenarios {
   })
 }
 
+const example_taps: [u8] = embed "../examples/taps.presses"
+const readme: [u8] = embed "../README.md"
+
+test "the examples of polling in README.md" with scenarios {
+  (setting, exit_code) = each(("", 4), ("key-time 17\n", 0))
+  profile = concat([setting, example_profile])
+  scenarios.run(main, autostart: false, files: [("profile", profile[..])], () => {
+    ran = run_command("--poll 17 profile", input: example_taps)
+    expect ran.exit_code == exit_code
+    expect readme.contains("examples/taps.presses\n{ran.stdout}```")
+  })
+}
+
 // Takes inputs such as "0 down a, 5 up a".
 fn expect_result(options: Str, profile: Str, inputs: Str, expected: CommandResult) {
   scenarios.run(main, autostart: false, files: [("p.profile", profile.bytes)], () => {
