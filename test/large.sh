@@ -35,3 +35,22 @@ expect_ending '2 key events, delayed by at most 0 ms.'
 # The longest macro begins at the latest time.
 printf '1000000000000000 down b\n' > presses
 "$PROGRAM" profile presses | grep -q '^2000000000000050  up w '
+
+# The longest key time holds back half a million events, which as many rows in parentheses pass.
+printf 'buttons a b\nkey-time 1000\nlayer base\na = x\nb = none\n' > paced
+awk 'BEGIN {
+  for (at = 0; at < 500000; at++) {
+    print at (at % 2 ? " up a" : " down a"); print at " down b"; print at " up b"
+  }
+}' > presses
+"$PROGRAM" --all --poll 1000 paced presses > out
+tail -n 3 out > ending
+diff - ending <<'END'
+500,000 key events, delayed by at most 499499001 ms.
+No key remains pressed.
+A game that polls every 1000 ms misses nothing.
+END
+
+# Without the key time, every one of those presses and gaps is too short.
+grep -v key-time paced > unpaced
+[ "$("$PROGRAM" --poll 1000 unpaced presses | grep -c '^  x .* for 1 ms at ')" = 499999 ]
