@@ -47,6 +47,8 @@ pub fn check(entries: [Entry], interval: Interval) -> Check {
   var misses = List<Span>(), next_move_at = Map<Key, Int>()
   for left, entry in reverse entries {
     invariant every key: Key { next_move_at.get(key) == first_move_at(entries[left..], key) }
+
+    // The misses are gathered from the end, so they're in reverse.
     invariant misses.reversed()
       == spans(entries[left..]).filter(span => span.ends_at - span.at < interval)
 

@@ -133,18 +133,16 @@ fn play(take planned: Timeline, key_times: KeyTimes) -> Replay {
   spec steps = planned.steps
   var keyboard = Keyboard(), pacer = Pacer(), entries = List<Entry>()
   for done, step in take planned.steps {
+    // There's an entry for each step so far, and the keyboard counts the holds that they left open.
     invariant entries.map(entry => entry.step) == steps[..done]
     invariant every key: Key { keyboard.holder_count(key) == open_holds(steps[..done], key) }
+
+    // The game has a key down while anything holds it.
     invariant every key: Key {
       seen_down(entries, key) == min(keyboard.holder_count(key), 1)
     }
 
-    invariant every key: Key {
-      every count in 0..=entries.size { mirrors(entries[..count], steps[..count], key) }
-    }
-
     invariant remembers(pacer, entries, key_times)
-    invariant rules.keep_key_times(entries, key_times)
     invariant rules.wait_only_as_needed(entries, key_times)
 
     outcome: Outcome? = match step.change {
