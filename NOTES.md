@@ -1,7 +1,7 @@
 # Notes
 
 ## Open questions about the spec
-- **Can a key time of 0 be the reason that an event is held back?** Here it can. If a key with no time is held back behind another, and its own next event comes straight after, both rules give that event the same time. The ticket gives ties to the key's own time, so the reason says `to keep t down`, though t is down for 0 ms. The alternative is `behind down t`. No event's time depends on this.
+- **What becomes of the keys that a run holds when it's stopped?** The ticket says that the rest of the macro is skipped, which would leave them down for good, against rules 1 and 2. So here the run lets go of them at once, last pressed first. Those rows come after `(macro burst stops)`, and have the release's delay and reason. They could say `end of macro burst` instead, or a `tap f for 20` that has begun could be left to finish.
 
 ## What must always hold
 1. Once all buttons are up, the macros have ended and any events that were held back have been sent, nothing remains pressed.
@@ -12,15 +12,20 @@
 6. Before any holding back, no press waits longer than the profile's longest hold time or chord time. None is decided by something that hasn't happened yet.
 7. No press of a key, and no gap between its presses, is shorter than its key time. So `--poll N` lists nothing when every key's time is at least N.
 8. `key-time` never adds, drops or reorders a key event, and sends none later than rules 4 and 7 need. `--poll` changes no event.
+9. A release stops only the run that its own press began, and only if that press's binding said `while held`.
+10. Until it's stopped, a run does just what it would without `while held`.
 
 ## Other rules
 - No layer stays on after its button is up, so there are no toggles and no one-shot layers.
-- A release never stops a macro. It outlives its button, and always runs to its end.
+- A run of a macro `while held` stops when its release leaves the buffer, after the moves that are due in that millisecond. So its moves at 0 ms are always made. If its button never comes up, it runs to its end, once.
+- A run has moves left while it holds a key, even if its only remaining line is a `wait`. With no key to move, a last `wait` doesn't count, and a release during it has no row.
+- Stopping a run takes back none of its events that are being held back for a key time. The keys that it lets go of get their key time too.
+- `while` and `held` aren't reserved, so a key, a button, a layer or a macro can have either name.
 - Buffered presses don't keep their spacing, but all take effect as soon as they can. Two presses of a macro can then start it twice in the same millisecond. The runs share their keys, so the game gets one stroke, whatever the key time.
 - A chord's hold time counts from its first press. So if the hold time is shorter than the chord time, a slowly completed chord is a hold however soon it's released.
 - With no key time, a tap lasts 0 ms. So does any press that's over before it leaves the buffer, or before its wait for a chord ends.
 - A new press of a key that's only being kept down for its key time is a separate stroke.
-- If an event's own key's time and the key event before it hold it back equally, its reason names its own key.
+- If an event's own key's time and the key event before it hold it back equally, its reason names its own key. But a key whose time is 0 is never the reason, so then it names the key event before it.
 - With `--all`, rows in parentheses are never held back, and hold nothing back. Rows with equal times keep the order that they'd have without `key-time`.
 - It's a mistake to give the general key time twice, to give one key's time twice, even on one line, or to give a time to a key that's neither standard nor declared above.
 - `--poll` lists presses and gaps in the order of the events that begin them. It leaves out a press that never ends, and the time before a key's first press or after its last.
@@ -33,7 +38,7 @@
 - A layer that two buttons hold stays open until both are up.
 - If several other sources hold a key, its reason names any one of them.
 - A buffered input's reason names the press whose decision let it go. If several were decided in that millisecond, it names the first.
-- With `--all`, every press or chord has a row when it takes effect, even if it starts a macro that waits first. A release that has no key or layer to let go of has none.
+- With `--all`, every press or chord has a row when it takes effect, even if it starts a macro that waits first. A release that has no key or layer to let go of, and no moves to skip, has none.
 - Time goes on after the last input, so undecided presses are settled, macros finish and events that were held back are sent. Buttons and keys that are still down are listed, and aren't an error.
 - A line ends with LF, CR LF or a lone CR.
 - Names are case-sensitive, and made of ASCII letters, digits, `_` and `-`. No key can be called `none`, `layer`, `macro`, `tap` or `hold`.
