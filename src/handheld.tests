@@ -74,7 +74,7 @@ fn pace(unpaced: Log, sample: Sample) -> Log {
       late = now - row.at
       note = if late == 0 {
         ""
-      } else if rest_left.get(head.key) == 0 {
+      } else if rest_left.get(head.key) == 0 and sample.key_time_of(head.key) != 0 {
         "; held back {late} ms to keep {head.key} {if head.is_down { "up" } else { "down" }}"
       } else {
         "; held back {late} ms behind {last_event}"

@@ -340,3 +340,27 @@ test "--poll takes a whole number from 1 to 1000" with scenarios {
     expect refused.exit_code == 2 and refused.stdout == "" and refused.stderr.contains("--poll")
   })
 }
+
+test "a key whose time is 0 is held back behind the event before it" with scenarios {
+  profile = """
+    buttons a l
+    key-time 17 tab
+    layer base
+      l = tap tab hold shift
+      a = t
+    """
+  expected = """
+    time  event     delay  reason
+      80  down tab     80  l tapped for 80 ms in base
+      97  up tab       17  l released, ending its tap in base; held back 17 ms to keep tab down
+      97  down t       12  a pressed in base; held back 12 ms behind up tab
+      97  up t          7  a released, ending its press in base; held back 7 ms behind down t
+
+    4 key events, delayed by at most 80 ms.
+    No key remains pressed.
+
+    """
+  expect_result("", profile, "0 down l, 80 up l, 85 down a, 90 up a", CommandResult {
+    stdout: expected,
+  })
+}

@@ -26,8 +26,8 @@ pub fn Pacer.send(edit self, position: Size, due: Int, key: Key, time: KeyTime) 
   @free_at[key] = at + time
   if at == due { return none }
 
-  // In a tie, the key's own time is the cause.
-  cause: Cause = if previous is some(sent) and sent.at > free_at {
+  // In a tie, the key's own time is the cause, unless it's 0.
+  cause: Cause = if previous is some(sent) and (sent.at > free_at or time == 0) {
     :behind(sent.position)
   } else {
     :key_time

@@ -133,12 +133,14 @@ test "with key times, they're what it would log with a queue before the game" (s
   }
 }
 
-test "a key's own time is named in a tie, even if it's 0" {
+test "a key's own time is named in a tie, unless it's 0" {
   expect rows("key-time 9 x\nlayer base\na = x\nb = y", "0 down a, 1 up a, 2 down b, 3 up b")[2..]
     == [
       "9 down y 7 b pressed in base; held back 7 ms behind up x",
-      "9 up y 6 b released, ending its press in base; held back 6 ms to keep y down",
+      "9 up y 6 b released, ending its press in base; held back 6 ms behind down y",
     ]
+  expect rows("key-time 1\nlayer base\na = x+y", "0 down a, 0 up a")[3]
+    == "1 up x 1 a released, ending its press in base; held back 1 ms to keep x down"
 }
 
 test "holding back comes last in a reason, and adds to the wait in the buffer" {

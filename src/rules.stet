@@ -198,11 +198,12 @@ pub spec fn keep_key_times(entries: [Entry], times: KeyTimes) -> Bool {
 }
 
 // An entry keeps its step's time, unless it's a key event that couldn't go sooner after those
-// `before` it. It names its own key's time if that ran out just then, and else the last key event.
+// `before` it. It names its own key's time if that isn't 0 and ran out just then, and else the last
+// key event.
 pub spec fn waits_only_as_needed(entry: Entry, before: [Entry], times: KeyTimes) -> Bool {
   holdback = entry.holdback else return entry.at() == entry.step.at
   :key(_, key) = entry.step.change else return false
-  key_time_ran_out = any earlier in before {
+  key_time_ran_out = times.time_of(key) > 0 and any earlier in before {
     sends(earlier, key) and entry.at() == earlier.at() + times.time_of(key)
   }
 
