@@ -4,7 +4,7 @@ import ./keyboard { Key }
 import ./lines { Line, Millis, Mistake }
 import ./macros { Draft }
 import ./profile {
-  Action, Binding, Hold, Interruption, KeyTime, KeyTimes, Layer, Profile, max_key_time,
+  Action, Binding, Extent, Hold, Interruption, KeyTime, KeyTimes, Layer, Profile, max_key_time,
 }
 import ./recording { Button }
 
@@ -167,6 +167,10 @@ fn Parser.read_meaning(edit self, edit line: Line, layer: Text) -> Binding {
     fail line.mistake("a tap ends at once, so it can't keep a layer open")
   }
 
+  if tapped is :macro(_, :while_held) {
+    fail line.mistake("a tap ends at once, so it can't run a macro 'while held'")
+  }
+
   if not line.accept("hold") { fail line.expected("'hold'") }
   held = @read_action(edit line)
   time = if line.accept("after") { line.millis() } else { @hold_time else default_hold_time }
@@ -192,10 +196,16 @@ fn Parser.read_action(edit self, edit line: Line) -> Action {
   if line.accept("macro") {
     name = line.name("the macro's name")
     @mentions.push(Mention { kind: :macro, name, line: line.number })
-    return :macro(name)
+    return :macro(name, read_extent(edit line))
   }
 
   :keys(read_combination(edit line, "key", @keys))
+}
+
+fn read_extent(edit line: Line) -> Extent {
+  if not line.accept("while") { return :to_end }
+  if line.accept("held") { return :while_held }
+  fail line.expected("'held'")
 }
 
 fn Parser.begin_macro(edit self, edit line: Line) {

@@ -138,6 +138,42 @@ test "a macro has to exist, and can only let go of what it holds" {
     == "4: expected 'press', 'release', 'tap' or 'wait', but found 'sleep'"
 }
 
+test "a macro may run only while held, but not as a tap" {
+  expect binding_of_a("a = macro m\nmacro m").action == :macro("m", :to_end)
+  expect binding_of_a("a = macro m while held\nmacro m").action == :macro("m", :while_held)
+  expect binding_of_a("a = tap macro m hold macro m while held after 90 or tap\nmacro m")
+    == Binding {
+      layer: "base",
+      action: :macro("m", :to_end),
+      hold: Hold { action: :macro("m", :while_held), time: 90, interruption: :tap },
+    }
+
+  expect complaint(in_layer("a = tap macro m while held hold x\nmacro m"))
+    == "3: a tap ends at once, so it can't run a macro 'while held'"
+}
+
+test "'while held' goes straight after a macro's name, and nowhere else" {
+  meaning = each(
+    "x",
+    "none",
+    "layer base",
+    "macro m while held",
+    "tap x hold macro m after 90",
+    "tap x hold macro m or tap",
+  )
+  expect complaint(in_layer("a = {meaning} while held\nmacro m"))
+    == "3: expected the end of the line, but found 'while'"
+  expect complaint(in_layer("a = macro m while\nmacro m"))
+    == "3: expected 'held', but the line ends"
+}
+
+test "'while' and 'held' can still be names" {
+  expect complaint("buttons while\nkeys while held\nlayer held\nwhile = while+held") == "accepted"
+  expect binding_of_a("a = macro while\nmacro while").action == :macro("while", :to_end)
+  expect binding_of_a("a = macro while while held\nmacro while").action
+    == :macro("while", :while_held)
+}
+
 test "a missing macro is reported before a missing layer that's further down" {
   expect complaint(in_layer("a = macro m\nb = layer nav")) == "3: there's no macro 'm'"
 }

@@ -10,7 +10,10 @@ pub type Action =
   | nothing
   | keys(Keys)  // These go down in order, and come up in reverse.
   | layer(Text)
-  | macro(Text)
+  | macro(name: Text, Extent)
+
+// Whether a macro's run outlives its button, or stops when that's released.
+pub type Extent = to_end | while_held
 
 // What another button has to do to make a press into a hold before its time is up.
 pub type Interruption = ignored | press | tap

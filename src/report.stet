@@ -55,7 +55,7 @@ fn reason(played: Replay, entry: Entry) -> Text {
 
 fn cause(step: Step, gesture: Gesture) -> Text {
   match step.cause {
-    :pressed if gesture.action is :macro(name) =>
+    :pressed if gesture.action is :macro(name, _) =>
       "{beginning(gesture)}, starting macro {name}{chord_wait(gesture)}"
     :pressed => beginning(gesture) + chord_wait(gesture)
     :macro_continued(offset) => "{offset} ms into {source_name(gesture)}"
@@ -97,7 +97,7 @@ fn button_names(gesture: Gesture) -> Text { gesture.buttons.join("+") }
 
 // The time of the press tells overlapping runs of one macro apart.
 fn source_name(gesture: Gesture) -> Text {
-  :macro(name) = gesture.action else return button_names(gesture)
+  :macro(name, _) = gesture.action else return button_names(gesture)
   "macro {name} ({button_names(gesture)} at {gesture.pressed_at})"
 }
 

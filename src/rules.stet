@@ -100,7 +100,8 @@ pub spec fn begins(steps: [Step], source: Source, action: Action, profile: Profi
   first.cause is :pressed and match action {
     :keys(keys) => are_moves(steps, source, :down, keys)
     :layer(_) => steps is [step] and step.source == source and step.change is :layers(_)
-    :macro(name) => profile.macros.get(name) is some(macro) and are_run(steps, source, macro.moves)
+    :macro(name, _) =>
+      profile.macros.get(name) is some(macro) and are_run(steps, source, macro.moves)
     :nothing => steps is [step] and step.source == source and step.change is :nothing
   }
 }
@@ -109,7 +110,7 @@ pub spec fn undoes(steps: [Step], source: Source, action: Action) -> Bool {
   match action {
     :keys(keys) => are_moves(steps, source, :up, keys.reversed())
     :layer(_) => steps is [step] and step.source == source and step.change is :layers(_)
-    :macro(_) | :nothing => steps.is_empty()
+    :macro(_, _) | :nothing => steps.is_empty()
   }
 }
 

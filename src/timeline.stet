@@ -202,7 +202,7 @@ fn Planner.begin(edit self, profile: Profile, take gesture: Gesture) {
   @held.push(Held { source: step.source, buttons: gesture.buttons, action: gesture.action })
   match gesture.action {
     :layer(_) => @steps.push(Step { ..step, change: :layers(@stack()) })
-    :macro(name) => @schedule(profile.macro(name), step)
+    :macro(name, _) => @schedule(profile.macro(name), step)
     :nothing => @steps.push(step)
     :keys(keys) => for key in keys { @steps.push(Step { ..step, change: :key(:down, key) }) }
   }
@@ -271,7 +271,7 @@ fn Planner.release(edit self, position: Size) {
   step = @advance(ended.source, :released(input.button), position, ready_at: input.at)
   match ended.action {
     :layer(_) => @steps.push(Step { ..step, change: :layers(@stack()) })
-    :macro(_) | :nothing => {}  // A macro runs to its end, and lets go of its own keys.
+    :macro(_, _) | :nothing => {}  // A macro runs to its end, and lets go of its own keys.
     :keys(keys) => for left, key in reverse keys {
       invariant every other: Key {
         open_holds(@steps, other)
