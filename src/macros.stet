@@ -25,6 +25,19 @@ pub type Macro { pub readonly moves: List<Move> }
   claim every key: Key { balance(@moves, key) == 0 }
   claim are_in_order(@moves)
 
+// The keys that a run holds once it has made these first moves, in the order that it took them.
+pub fn held_after(moves: [Move]) -> List<Key> {
+  var held = List<Key>()
+  for move in moves {
+    match move.direction {
+      :down => held.push(move.key)
+      :up => _ = held.remove(held.find(move.key) else panic("a macro only releases what it holds"))
+    }
+  }
+
+  held
+}
+
 // A macro that's still being read. A mistake is reported against the given line.
 pub type Draft { moves: List<Move> = [], held: List<Key> = [], length: Millis = 0 }
   claim every key: Key { balance(@moves, key) == @held.count(held => held == key) }

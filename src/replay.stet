@@ -147,7 +147,7 @@ fn play(take planned: Timeline, key_times: KeyTimes) -> Replay {
 
     outcome: Outcome? = match step.change {
       :key(direction, key) => keyboard.apply(step.source, direction, key)
-      :layers(_) | :nothing => none
+      :layers(_) | :stop(_) | :nothing => none
     }
 
     holdback = if outcome is some(:sent) and step.change is :key(_, key) {

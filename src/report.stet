@@ -28,6 +28,7 @@ fn event(entry: Entry) -> Text {
     :key(direction, key) if entry.is_sent() => "{direction.name} {key}"
     :key(_, key) => "({key} stays down)"
     :layers(stack) => "(layers: {stack.join(" ")})"
+    :stop(name) => "(macro {name} stops)"
     :nothing => "(nothing)"
   }
 }

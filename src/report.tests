@@ -158,3 +158,49 @@ test "a press that starts a macro has a row, even if no key moves at first" {
     "165 up y 150 15 ms into macro m (a at 0)",
   ]
 }
+
+const charging = """
+  layer base
+    a = macro charge while held
+    b = shift
+  macro charge
+    press ctrl+shift+w
+    release ctrl
+    press ctrl
+    wait 50
+    tap x
+  """
+
+test "a stopped run lets go of its keys, last pressed first, but not of another source's" {
+  expect rows(charging, "0 down a, 5 down b, 10 up a")[6..] == [
+    "10 (macro charge stops) 0 a released, ending its press in base",
+    "10 up ctrl 0 a released, ending its press in base",
+    "10 up w 0 a released, ending its press in base",
+    "10 (shift stays down) 0 a released, ending its press in base; b holds it too",
+  ]
+}
+
+test "a stopped run's keys get their key time, and its stop isn't held back" {
+  expect rows("key-time 30 w\n{charging}", "0 down a, 10 up a")[5..] == [
+    "10 (macro charge stops) 0 a released, ending its press in base",
+    "10 up ctrl 0 a released, ending its press in base",
+    "30 up w 20 a released, ending its press in base; held back 20 ms to keep w down",
+    "30 up shift 20 a released, ending its press in base; held back 20 ms behind up w",
+  ]
+}
+
+test "a run whose button never comes up goes to its end, and goes first in a tie" {
+  inputs = "0 down a, 50 down b"
+  expect rows(charging, inputs) == rows(charging.replace(" while held", ""), inputs)
+}
+
+test "a last wait only leaves something to stop if the run holds a key" {
+  bound = "layer base\na = macro m while held\nmacro m\n"
+  expect rows(bound + "tap x\nwait 50", "0 down a, 10 up a").size == 2
+  expect rows(bound + each("", "wait 50"), "0 down a, 10 up a")
+    == ["0 (nothing) 0 a pressed in base, starting macro m"]
+  expect rows(bound + "press x\nwait 50", "0 down a, 10 up a")[1..] == [
+    "10 (macro m stops) 0 a released, ending its press in base",
+    "10 up x 0 a released, ending its press in base",
+  ]
+}

@@ -12,7 +12,7 @@ import ./recording {
 }
 import ./rules
 
-pub type Change = key(Direction, Key) | layers(Stack) | nothing
+pub type Change = key(Direction, Key) | layers(Stack) | stop(macro: Text) | nothing
 
 // An offset counts from the start of a macro's run.
 pub type Cause =
@@ -45,8 +45,8 @@ pub spec fn delays_at_most(steps: [Step], limit: Int) -> Bool {
   every step in steps { step.delay <= limit }
 }
 
-// What a press began. Its release undoes this, and never looks at the profile again.
-data Held { source: Source, buttons: List<Button>, action: Action }
+// What a press began. Its release undoes this, and never looks at the layers again.
+data Held { start: Step, buttons: List<Button>, action: Action }
 
 type Planner {
   inputs: [Input],
@@ -120,7 +120,7 @@ pub fn plan(profile: Profile, recording: Recording) -> Timeline {
         spec joined = gesture.buttons[1..]
         planner.begin(profile, gesture)
       }
-      :up => planner.release(index)
+      :up => planner.release(profile, index)
     }
 
     // Handling an input changes nothing that was said of the earlier ones.
@@ -135,10 +135,17 @@ pub fn plan(profile: Profile, recording: Recording) -> Timeline {
 
   prove if recording.still_down.is_empty() { planner.held.first() is none }
 
-  // A macro's steps were all listed when it began, and this weaves them in with what came later.
-  // The sort has to be stable, so that steps in the same millisecond stay in the order they began.
+  // A run whose button never comes up goes on to its end.
+  for held in planner.held.take() {
+    if held.action is :macro(name, :while_held) {
+      planner.schedule(profile.macro(name).moves, held.start)
+    }
+  }
+
+  // Each run's steps were listed together, and this weaves them in with the rest. The sort has to
+  // be stable, so that one input's steps in the same millisecond stay in their order.
   spec unsorted = planner.steps
-  planner.steps.sort_by_int(step => step.at)
+  planner.steps.sort_by(step => (step.at, step.input))
   prove every key: Key { open_holds(planner.steps, key) == open_holds(unsorted, key) } by {
     permutation_sum(planner.steps, unsorted, step => step.effect_on(key))
   }
@@ -180,10 +187,11 @@ fn Planner.begin(edit self, profile: Profile, take gesture: Gesture) {
   proved require every button in gesture.buttons { not @down.has(button) }
   claim @is_sound(old gesture.position + 1)
   claim @gestures == old @gestures + [old gesture]
-  claim @held
-    == old @held + [
-      Held { source: old @gestures.size, buttons: old gesture.buttons, action: old gesture.action },
-    ]
+  claim @held.last() is some(newest)
+    and @held == old @held + [newest]
+    and newest.start.source == old @gestures.size
+    and newest.buttons == old gesture.buttons
+    and newest.action == old gesture.action
 
   claim every button: Button {
     @down.has(button) == ((old @down).has(button) or (old gesture.buttons).has(button))
@@ -199,10 +207,11 @@ fn Planner.begin(edit self, profile: Profile, take gesture: Gesture) {
 
   step = @advance(@gestures.size, :pressed, gesture.position, ready_at: gesture.decided_at())
   @down.extend(gesture.buttons)
-  @held.push(Held { source: step.source, buttons: gesture.buttons, action: gesture.action })
+  @held.push(Held { start: step, buttons: gesture.buttons, action: gesture.action })
   match gesture.action {
     :layer(_) => @steps.push(Step { ..step, change: :layers(@stack()) })
-    :macro(name, _) => @schedule(profile.macro(name), step)
+    :macro(name, :to_end) => @schedule(profile.macro(name).moves, step)
+    :macro(_, :while_held) => {}  // Its steps are listed once it's known how far it gets.
     :nothing => @steps.push(step)
     :keys(keys) => for key in keys { @steps.push(Step { ..step, change: :key(:down, key) }) }
   }
@@ -210,19 +219,19 @@ fn Planner.begin(edit self, profile: Profile, take gesture: Gesture) {
   @gestures.push(gesture)
 }
 
-fn Planner.schedule(edit self, macro: Macro, start: Step) {
+fn Planner.schedule(edit self, moves: [Move], start: Step) {
   proved require start.cause is :pressed and start.change is :nothing
   claim every key: Key { open_holds(@steps, key) == open_holds(old @steps, key) }
   claim (old @steps).is_prefix_of(@steps)
   claim every i in old @steps.size..@steps.size { @steps[i].continues(start) }
-  claim rules.are_run(@steps[old @steps.size..], start.source, macro.moves)
+  claim rules.are_run(@steps[old @steps.size..], start.source, moves)
   claim @steps.get(old @steps.size) is some(first) and first.cause is :pressed
 
-  moves_at_once = macro.moves.first() is some(first) and cause_of(first) is :pressed
+  moves_at_once = moves.first() is some(first) and cause_of(first) is :pressed
   if not moves_at_once { @steps.push(start) }  // Nothing else would show the press.
-  for done, move in macro.moves {
+  for done, move in moves {
     invariant every key: Key {
-      open_holds(@steps, key) == open_holds(old @steps, key) + balance(macro.moves[..done], key)
+      open_holds(@steps, key) == open_holds(old @steps, key) + balance(moves[..done], key)
     }
 
     @steps.push(Step {
@@ -240,7 +249,7 @@ fn cause_of(move: Move) -> Cause {
 }
 
 // A chord ends with the first of its buttons to come up, so the others find nothing to undo.
-fn Planner.release(edit self, position: Size) {
+fn Planner.release(edit self, profile: Profile, position: Size) {
   proved require @is_sound(position)
     and position < @inputs.size
     and @inputs[position].direction is :up
@@ -258,7 +267,7 @@ fn Planner.release(edit self, position: Size) {
   claim @held == (old @held).filter(held => not held.buttons.has(@inputs[position].button))
   claim every ended in old @held {
     if ended.buttons.has(@inputs[position].button) {
-      rules.undoes(@steps[old @steps.size..], ended.source, ended.action)
+      rules.undoes(@steps[old @steps.size..], ended.start.source, ended.action)
     }
   }
 
@@ -268,17 +277,32 @@ fn Planner.release(edit self, position: Size) {
   @down.swap_remove(input.button)
   slot = @held.find_where(held => held.buttons.has(input.button)) else return
   ended = @held.remove(slot)
-  step = @advance(ended.source, :released(input.button), position, ready_at: input.at)
+  step = @advance(ended.start.source, :released(input.button), position, ready_at: input.at)
   match ended.action {
     :layer(_) => @steps.push(Step { ..step, change: :layers(@stack()) })
-    :macro(_, _) | :nothing => {}  // A macro runs to its end, and lets go of its own keys.
-    :keys(keys) => for left, key in reverse keys {
-      invariant every other: Key {
-        open_holds(@steps, other)
-          == open_holds(old @steps, other) - keys[left..].count(held => held == other)
-      }
+    :macro(name, :while_held) => @stop(name, profile.macro(name), ended.start, step)
+    :macro(_, :to_end) | :nothing => {}  // Such a run lets go of its own keys when it ends.
+    :keys(keys) => @let_go(keys, step)
+  }
+}
 
-      @steps.push(Step { ..step, change: :key(:up, key) })
+// Lists a run as far as it has got by its release, and ends it there if it has moves left.
+fn Planner.stop(edit self, name: Text, macro: Macro, start: Step, release: Step) {
+  made = macro.moves.partition_point(move => move.offset <= release.at - start.at)
+  @schedule(macro.moves[..made], start)
+  if made == macro.moves.size { return }
+
+  @steps.push(Step { ..release, change: :stop(name) })
+  @let_go(macros.held_after(macro.moves[..made]), release)
+}
+
+fn Planner.let_go(edit self, keys: [Key], release: Step) {
+  for left, key in reverse keys {
+    invariant every other: Key {
+      open_holds(@steps, other)
+        == open_holds(old @steps, other) - keys[left..].count(held => held == other)
     }
+
+    @steps.push(Step { ..release, change: :key(:up, key) })
   }
 }

@@ -39,10 +39,10 @@ spec fn Planner.owns_buttons(self) -> Bool {
 spec fn Planner.holds_gestures(self, count: Int) -> Bool {
   (every gesture in @gestures { gesture.position < count and gesture.starts_in(@inputs) })
     and every held in @held {
-      0 <= held.source < @gestures.size
-        and @gestures[held.source].buttons == held.buttons
-        and @gestures[held.source].action == held.action
-        and @gestures[held.source].is_held_after(@inputs, count)
+      0 <= held.start.source < @gestures.size
+        and @gestures[held.start.source].buttons == held.buttons
+        and @gestures[held.start.source].action == held.action
+        and @gestures[held.start.source].is_held_after(@inputs, count)
     }
 }
 
