@@ -12,9 +12,16 @@ pub data Log { sent: List<Sent> = [], rows: List<Row> = [], keys_down: Set<Text>
 // Why something happens. `buffered` is the part of the reason that says what it waited behind.
 data Why { delay: Int, cause: Text, buffered: Text }
 
-data Press { buttons: List<Text>, called: Text, keys: List<Text> = [], layer: Int? = none }
+data Press {
+  buttons: List<Text>,
+  called: Text,
+  keys: List<Text> = [],
+  layer: Int? = none,
+  stops: Int? = none,  // The run that its release stops.
+}
 
 data Run {
+  macro: Int,
   name: Text,
   start: Why,
   started_at: Int,
@@ -200,7 +207,7 @@ fn Handheld.handle_oldest(edit self) -> Bool {
 
   names = members.join("+")
   var cause = "{names} {verdict.describe(oldest.at, place)}"
-  if act is :macro(number) { cause.add(", starting macro m{number}") }
+  if act is :macro(number) | :macro_while_held(number) { cause.add(", starting macro m{number}") }
   if gathered.known_at > verdict.known_at {
     cause.add("; waited {gathered.known_at - oldest.at} ms for a chord")
   }
@@ -303,8 +310,10 @@ fn Handheld.begin(edit self, press: Press, act: Act, pressed_at: Int, why: Why) 
       @tell_game(is_down: true, key, why)
       @presses[newest].keys.push(key)
     }
-    :macro(number) => {
+    :macro(number) | :macro_while_held(number) => {
+      if act is :macro_while_held(_) { @presses[newest].stops = @runs.size }
       @runs.push(Run {
+        macro: number,
         name: "macro m{number} ({press.buttons.join("+")} at {pressed_at})",
         start: why,
         started_at: @now,
@@ -326,4 +335,12 @@ fn Handheld.release(edit self, event: Event) {
   why = @explain("{event.button} released, ending {ended.called}", event.at, ready_at: event.at)
   if ended.layer is not none { @tell_layers(why) }
   for key in reverse ended.keys { @tell_game(is_down: false, key, why) }
+  if ended.stops is some(run) { @stop_run(run, why) }
+}
+
+fn Handheld.stop_run(edit self, run: Int, why: Why) {
+  if @runs[run].keys.is_empty() and @runs[run].lines.all(line => line is :wait(_)) { return }
+  @add_row("(macro m{@runs[run].macro} stops)", why)
+  @runs[run].lines.clear()
+  while @runs[run].keys.pop() is some(key) { @tell_game(is_down: false, key, why) }
 }

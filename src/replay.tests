@@ -304,6 +304,23 @@ test "key times only delay key events, and leave no press or gap too short" (see
   }
 }
 
+test "'while held' only takes away a run's own moves after its stop, and adds the stop" (
+  seed: u64,
+) {
+  sample = samples.generate(seed)
+  played = replay_sample(sample)
+  steps = played.entries.map(entry => copy entry.step)
+  stops = steps.filter(step => step.change is :stop(_))
+  expect stops.all(stop => played.gestures[stop.source].action is :macro(_, :while_held))
+
+  mapping = parser.parse(sample.profile_text().replace(" while held", ""))
+  uncut = run(mapping, recording.parse(sample.presses_text(), mapping.buttons))
+  expect steps.filter(step => not stops.any(stop => stop.input == step.input))
+    == uncut.entries
+      .map(entry => copy entry.step)
+      .filter(step => not stops.any(stop => stop.source == step.source and stop.at < step.at))
+}
+
 test "the game receives what a handheld with a real buffer would send" (seed: u64) {
   for variation in 0..20 {
     sample = samples.generate(seed *% 20 +% u64(variation))

@@ -2,7 +2,7 @@
 // things often overlap and tie. Nothing here comes from the real code.
 import random { Rng }
 
-pub type Act = nothing | keys(List<Text>) | layer(Int) | macro(Int)
+pub type Act = nothing | keys(List<Text>) | layer(Int) | macro(Int) | macro_while_held(Int)
 pub type Early = no | press | tap
 
 pub data Rule {
@@ -84,10 +84,11 @@ fn optional_time(edit rng: Rng, limit: Int) -> Int? {
 }
 
 fn random_act(edit rng: Rng, is_tap: Bool) -> Act {
-  match rng.below(8) {
+  match rng.below(10) {
     0 => :nothing
     1 | 2 if not is_tap => :layer(rng.below(layer_count))
     3 => :macro(rng.below(macro_count))
+    4 | 5 if not is_tap => :macro_while_held(rng.below(macro_count))
     else => {
       count = 1 + rng.below(3)
       :keys(pick(edit rng, all_keys, count))
@@ -166,6 +167,7 @@ fn act_text(act: Act) -> Text {
     :keys(keys) => keys.join("+")
     :layer(number) => "layer l{number}"
     :macro(number) => "macro m{number}"
+    :macro_while_held(number) => "macro m{number} while held"
   }
 }
 
