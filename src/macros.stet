@@ -27,8 +27,14 @@ pub type Macro { pub readonly moves: List<Move> }
 
 // The keys that a run holds once it has made these first moves, in the order that it took them.
 pub fn held_after(moves: [Move]) -> List<Key> {
+  claim every key: Key { result.count(held => held == key) == balance(moves, key) }
+
   var held = List<Key>()
-  for move in moves {
+  for done, move in moves {
+    invariant every key: Key {
+      held.count(each => each == key) == balance(moves[..done], key)
+    }
+
     match move.direction {
       :down => held.push(move.key)
       :up => _ = held.remove(held.find(move.key) else panic("a macro only releases what it holds"))

@@ -86,6 +86,19 @@ pub fn run(profile: Profile, recording: Recording) -> Replay {
     recording.inputs.size,
   )
 
+  // A macro that runs while held does what any run does, until its own release leaves the buffer.
+  claim rules.releases_stop(
+    result.steps(),
+    result.gestures,
+    recording.inputs,
+    profile,
+    recording.inputs.size,
+  )
+  claim rules.unreleased_runs_finish(result.steps(), result.gestures, recording.inputs, profile)
+  claim every entry in result.entries {
+    rules.may_stop(entry.step, result.gestures, recording.inputs)
+  }
+
   // A release closes the layer that its own press opened, and leaves the others in their order.
   claim rules.show_open_layers(result.steps(), result.gestures, recording.inputs, profile.base)
 

@@ -1,11 +1,11 @@
 // What a timeline has to say of its recording. The claims on `replay.run` are made of these.
 import ./gestures { Gesture, decide }
 import ./keyboard { Key, Source }
-import ./macros { Move }
+import ./macros { Move, balance }
 import ./profile { Action, KeyTimes, Profile, Stack }
 import ./recording { Button, Direction, Input, is_down_after, is_in_order, presses }
 import ./replay { Entry }
-import ./timeline { Cause, Step }
+import ./timeline { Cause, Step, open_holds }
 
 // How long after its input took effect a step comes. Only a macro goes on after that.
 pub spec fn offset(cause: Cause) -> Int {
@@ -47,6 +47,22 @@ pub spec fn leave_in_turn(steps: [Step]) -> Bool {
   }
 }
 
+// An input leaves the buffer once it has happened, and every press up to it has been decided.
+pub spec fn leaves_buffer_at(gestures: [Gesture], inputs: [Input], position: Int) -> Int {
+  claim result >= (inputs.get(position)?.at else 0)
+  claim every gesture in gestures {
+    if gesture.position <= position { result >= gesture.decided_at() }
+  }
+
+  claim result == (inputs.get(position)?.at else 0) or any gesture in gestures {
+    gesture.position <= position and result == gesture.decided_at()
+  }
+
+  last = gestures.last() else return inputs.get(position)?.at else 0
+  earlier = leaves_buffer_at(gestures[..gestures.size - 1], inputs, position)
+  if last.position <= position { max(earlier, last.decided_at()) } else { earlier }
+}
+
 // The step names the input that led to it, its true delay, and the press that it waited behind.
 pub spec fn is_truthful(step: Step, inputs: [Input], gestures: [Gesture]) -> Bool {
   input = inputs.get(step.input) else return false
@@ -70,6 +86,14 @@ pub spec fn is_truthful(step: Step, inputs: [Input], gestures: [Gesture]) -> Boo
   names_its_input and names_its_wait and step.delay == handled_at(step) - input.at >= 0
 }
 
+// A run is only stopped by its own press's release, and only if it's bound `while held`.
+pub spec fn may_stop(step: Step, gestures: [Gesture], inputs: [Input]) -> Bool {
+  :stop(name) = step.change else return true
+  gestures.get(step.source) is some(gesture)
+    and gesture.action == :macro(name, :while_held)
+    and gesture.ends_at(inputs, step.input)
+}
+
 // What the input at `position` led to.
 pub spec fn steps_of(steps: [Step], position: Int) -> [Step] {
   steps.filter(step => step.input == position)
@@ -82,10 +106,14 @@ pub spec fn are_moves(steps: [Step], source: Source, direction: Direction, keys:
   }
 }
 
-// These steps are one source making all of a macro's moves, each at its own time. A step that
-// changes nothing may come first, to mark the start.
+// A step that changes nothing may come first in a run, to mark its start.
+pub spec fn lead_of(run: [Step]) -> Int {
+  if run.first() is some(first) and first.change is :nothing { 1 } else { 0 }
+}
+
+// These steps are one source making all of these moves, each at its own time.
 pub spec fn are_run(steps: [Step], source: Source, moves: [Move]) -> Bool {
-  lead = if steps.first() is some(first) and first.change is :nothing { 1 } else { 0 }
+  lead = lead_of(steps)
   steps.size == lead + moves.size
     and (every step in steps { step.source == source })
     and every i, move in moves {
@@ -114,10 +142,14 @@ pub spec fn undoes(steps: [Step], source: Source, action: Action) -> Bool {
   }
 }
 
-// Each press leads to just what its gesture means.
+pub spec fn is_while_held(action: Action) -> Bool { action is :macro(_, :while_held) }
+
+// Each press leads to just what its gesture means. `releases_stop` and `unreleased_runs_finish`
+// cover the macros that run while held, here and in `releases_undo`.
 pub spec fn presses_begin(steps: [Step], gestures: [Gesture], profile: Profile) -> Bool {
   every source, gesture in gestures {
-    begins(steps_of(steps, gesture.position), source, gesture.action, profile)
+    is_while_held(gesture.action)
+      or begins(steps_of(steps, gesture.position), source, gesture.action, profile)
   }
 }
 
@@ -126,9 +158,83 @@ pub spec fn presses_begin(steps: [Step], gestures: [Gesture], profile: Profile) 
 pub spec fn releases_undo(steps: [Step], gestures: [Gesture], inputs: [Input], count: Int) -> Bool {
   every source, gesture in gestures {
     every position in 0..count {
-      if gesture.ends_at(inputs, position) {
+      if gesture.ends_at(inputs, position) and not is_while_held(gesture.action) {
         undoes(steps_of(steps, position), source, gesture.action)
       }
+    }
+  }
+}
+
+// The run makes just the moves that are due by `time`. If any are left, its release stops it and
+// lets go of just the keys that it holds. If none is, its release does nothing.
+pub spec fn is_cut_at(
+  time: Int,
+  run: [Step],
+  release: [Step],
+  source: Source,
+  action: Action,
+  profile: Profile,
+) -> Bool {
+  opaque
+  :macro(name, _) = action else return false
+  macro = profile.macros.get(name) else return false
+  start = run.first() else return false
+  made = run.size - lead_of(run)
+  start.cause is :pressed
+    and made <= macro.moves.size
+    and are_run(run, source, macro.moves[..made])
+    and (every i, move in macro.moves { (i < made) == (start.at + move.offset <= time) })
+    and if made == macro.moves.size {
+      release.is_empty()
+    } else {
+      are_stop(release, source, name, macro.moves[..made])
+    }
+}
+
+pub spec fn are_stop(steps: [Step], source: Source, name: Text, made: [Move]) -> Bool {
+  first = steps.first() else return false
+  first.change == :stop(name)
+    and (every i, step in steps {
+      step.source == source and (i == 0 or step.change is :key(:up, _))
+    })
+    and every key: Key { balance(made, key) + open_holds(steps, key) == 0 }
+}
+
+// Among the first `count` inputs, the first release of a macro that runs while held cuts its run
+// short when it leaves the buffer.
+pub spec fn releases_stop(
+  steps: [Step],
+  gestures: [Gesture],
+  inputs: [Input],
+  profile: Profile,
+  count: Int,
+) -> Bool {
+  every source, gesture in gestures {
+    every position in 0..count {
+      if gesture.ends_at(inputs, position) and is_while_held(gesture.action) {
+        is_cut_at(
+          leaves_buffer_at(gestures, inputs, position),
+          steps_of(steps, gesture.position),
+          steps_of(steps, position),
+          source,
+          gesture.action,
+          profile,
+        )
+      }
+    }
+  }
+}
+
+// With no release, such a macro runs once, to its end.
+pub spec fn unreleased_runs_finish(
+  steps: [Step],
+  gestures: [Gesture],
+  inputs: [Input],
+  profile: Profile,
+) -> Bool {
+  every source, gesture in gestures {
+    if is_while_held(gesture.action) and gesture.is_held_after(inputs, inputs.size) {
+      begins(steps_of(steps, gesture.position), source, gesture.action, profile)
     }
   }
 }

@@ -5,7 +5,7 @@ import ./chords
 import ./gestures { Gesture }
 import ./keyboard { Key, Source, weight }
 import ./lines { Millis }
-import ./macros { Macro, Move, balance }
+import ./macros { Move, are_in_order, balance }
 import ./profile { Action, Profile, Stack }
 import ./recording {
   Button, Direction, Input, Recording, is_down_after, is_in_order, presses, takes_turns,
@@ -80,6 +80,11 @@ pub fn plan(profile: Profile, recording: Recording) -> Timeline {
 
   claim rules.presses_begin(result.steps, result.gestures, profile)
   claim rules.releases_undo(result.steps, result.gestures, recording.inputs, recording.inputs.size)
+  claim rules.releases_stop(
+    result.steps, result.gestures, recording.inputs, profile, recording.inputs.size,
+  )
+  claim rules.unreleased_runs_finish(result.steps, result.gestures, recording.inputs, profile)
+  claim every step in result.steps { rules.may_stop(step, result.gestures, recording.inputs) }
   claim rules.show_open_layers(result.steps, result.gestures, recording.inputs, profile.base)
   claim rules.follow_open_layers(result.gestures, profile, recording.inputs)
 
@@ -94,6 +99,7 @@ pub fn plan(profile: Profile, recording: Recording) -> Timeline {
     invariant rules.are_runs_of_presses(planner.gestures, recording.inputs)
     invariant rules.presses_begin(planner.steps, planner.gestures, profile)
     invariant rules.releases_undo(planner.steps, planner.gestures, recording.inputs, index)
+    invariant rules.releases_stop(planner.steps, planner.gestures, recording.inputs, profile, index)
     invariant rules.show_open_layers(
       planner.steps, planner.gestures, recording.inputs, profile.base,
     )
@@ -105,6 +111,7 @@ pub fn plan(profile: Profile, recording: Recording) -> Timeline {
     invariant every limit: Int {
       if profile.waits_at_most(limit) {
         delays_at_most(planner.steps, limit)
+          and (every held in planner.held { held.start.delay <= limit })
           and planner.now <= (recording.inputs[..index].last()?.at else 0) + limit
       }
     }
@@ -124,7 +131,18 @@ pub fn plan(profile: Profile, recording: Recording) -> Timeline {
     }
 
     // Handling an input changes nothing that was said of the earlier ones.
-    proof added_steps_stand_apart(before.steps, planner.steps, index)
+    proof settled_inputs_stand(before, planner.steps, planner.gestures, profile, index)
+    prove every source, gesture in planner.gestures {
+      if gesture.ends_at(recording.inputs, index) {
+        any ended in before.held {
+          ended.start.source == source
+            and ended.start.input == gesture.position
+            and ended.action == gesture.action
+            and ended.buttons.has(recording.inputs[index].button)
+        }
+      }
+    }
+
     prove every count in 0..=index {
       rules.open_layers(planner.gestures, recording.inputs, count)
         == rules.open_layers(before.gestures, recording.inputs, count)
@@ -135,12 +153,12 @@ pub fn plan(profile: Profile, recording: Recording) -> Timeline {
 
   prove if recording.still_down.is_empty() { planner.held.first() is none }
 
-  // A run whose button never comes up goes on to its end.
-  for held in planner.held.take() {
-    if held.action is :macro(name, :while_held) {
-      planner.schedule(profile.macro(name).moves, held.start)
-    }
-  }
+  spec unfinished = planner
+  planner.finish_runs(profile)
+  proof settled_inputs_stand(
+    unfinished, planner.steps, planner.gestures, profile, recording.inputs.size,
+  )
+  proof unreleased_runs_are_listed(unfinished, planner, profile)
 
   // Each run's steps were listed together, and this weaves them in with the rest. The sort has to
   // be stable, so that one input's steps in the same millisecond stay in their order.
@@ -156,6 +174,8 @@ pub fn plan(profile: Profile, recording: Recording) -> Timeline {
     sort_keeps_each_input(planner.steps, unsorted, position)
   }
 
+  proof weaving_keeps_rules(planner.steps, unsorted, planner.gestures, recording.inputs, profile)
+  proof inputs_leave_in_turn(planner.steps, planner.gestures, recording.inputs)
   Timeline { gestures: planner.gestures, steps: planner.steps }
 }
 
@@ -190,6 +210,7 @@ fn Planner.begin(edit self, profile: Profile, take gesture: Gesture) {
   claim @held.last() is some(newest)
     and @held == old @held + [newest]
     and newest.start.source == old @gestures.size
+    and newest.start.delay == @now - old gesture.pressed_at
     and newest.buttons == old gesture.buttons
     and newest.action == old gesture.action
 
@@ -203,9 +224,20 @@ fn Planner.begin(edit self, profile: Profile, take gesture: Gesture) {
   }
 
   claim @has_added(old @steps, old gesture.position) and @shows_stack_from(old @steps.size)
-  claim rules.begins(@steps[old @steps.size..], old @gestures.size, old gesture.action, profile)
+  claim rules.is_while_held(old gesture.action)
+    or rules.begins(
+      rules.steps_of(@steps, old gesture.position),
+      old @gestures.size,
+      old gesture.action,
+      profile,
+    )
+  claim every other: Int {
+    other == old gesture.position
+      or rules.steps_of(@steps, other) == rules.steps_of(old @steps, other)
+  }
 
   step = @advance(@gestures.size, :pressed, gesture.position, ready_at: gesture.decided_at())
+  spec start = step
   @down.extend(gesture.buttons)
   @held.push(Held { start: step, buttons: gesture.buttons, action: gesture.action })
   match gesture.action {
@@ -217,11 +249,25 @@ fn Planner.begin(edit self, profile: Profile, take gesture: Gesture) {
   }
 
   @gestures.push(gesture)
+  proof added_steps_stand_apart(old @steps, @steps, start.input)
+  prove every position in 0..start.input {
+    rules.leaves_buffer_at(@gestures, @inputs, position)
+      == rules.leaves_buffer_at(old @gestures, @inputs, position)
+  }
+
+  prove fits(start, @gestures, @inputs, start.input + 1)
+  prove every earlier in old @steps { fits(earlier, @gestures, @inputs, start.input + 1) }
 }
 
 fn Planner.schedule(edit self, moves: [Move], start: Step) {
   proved require start.cause is :pressed and start.change is :nothing
-  claim every key: Key { open_holds(@steps, key) == open_holds(old @steps, key) }
+  proved require are_in_order(moves) and has_each_input_in_order(@steps)
+  proved require every step in @steps { step.input != start.input }
+  claim every key: Key {
+    open_holds(@steps, key) == open_holds(old @steps, key) + balance(moves, key)
+  }
+
+  claim has_each_input_in_order(@steps)
   claim (old @steps).is_prefix_of(@steps)
   claim every i in old @steps.size..@steps.size { @steps[i].continues(start) }
   claim rules.are_run(@steps[old @steps.size..], start.source, moves)
@@ -260,43 +306,124 @@ fn Planner.release(edit self, profile: Profile, position: Size) {
 
   claim @now <= max(old @now, @inputs[position].at)
   claim every step in @steps {
-    (old @steps).has(step) or step.delay == @now - @inputs[position].at
+    (old @steps).has(step)
+      or (step.input == position and step.delay == @now - @inputs[position].at)
+      or any held in old @held { step.continues(held.start) }
   }
 
   // It ends the press that this button is in, and no other, and undoes what that press began.
   claim @held == (old @held).filter(held => not held.buttons.has(@inputs[position].button))
   claim every ended in old @held {
     if ended.buttons.has(@inputs[position].button) {
-      rules.undoes(@steps[old @steps.size..], ended.start.source, ended.action)
+      if rules.is_while_held(ended.action) {
+        rules.is_cut_at(
+          rules.leaves_buffer_at(@gestures, @inputs, position),
+          rules.steps_of(@steps, ended.start.input),
+          rules.steps_of(@steps, position),
+          ended.start.source,
+          ended.action,
+          profile,
+        )
+      } else {
+        rules.undoes(rules.steps_of(@steps, position), ended.start.source, ended.action)
+      }
     }
   }
 
-  claim @has_added(old @steps, position) and @shows_stack_from(old @steps.size)
+  claim every other: Int {
+    other == position
+      or defers(old @held, other)
+      or rules.steps_of(@steps, other) == rules.steps_of(old @steps, other)
+  }
+
+  claim every step in @steps {
+    if step.change is :layers(stack) {
+      (old @steps).has(step) or (step.input == position and stack == [@base] + held_layers(@held))
+    }
+  }
 
   input = @inputs[position]
   @down.swap_remove(input.button)
   slot = @held.find_where(held => held.buttons.has(input.button)) else return
   ended = @held.remove(slot)
   step = @advance(ended.start.source, :released(input.button), position, ready_at: input.at)
+  prove fits(step, @gestures, @inputs, position + 1)
   match ended.action {
     :layer(_) => @steps.push(Step { ..step, change: :layers(@stack()) })
-    :macro(name, :while_held) => @stop(name, profile.macro(name), ended.start, step)
+    :macro(name, :while_held) => @stop(profile, name, ended.start, step)
     :macro(_, :to_end) | :nothing => {}  // Such a run lets go of its own keys when it ends.
     :keys(keys) => @let_go(keys, step)
+  }
+
+  prove if not rules.is_while_held(ended.action) {
+    rules.steps_of(@steps, position) == @steps[old @steps.size..] and every other: Int {
+      other == position or rules.steps_of(@steps, other) == rules.steps_of(old @steps, other)
+    }
+  } by {
+    added_steps_stand_apart(old @steps, @steps, position)
   }
 }
 
 // Lists a run as far as it has got by its release, and ends it there if it has moves left.
-fn Planner.stop(edit self, name: Text, macro: Macro, start: Step, release: Step) {
+fn Planner.stop(edit self, profile: Profile, name: Text, start: Step, release: Step) {
+  proved require start.cause is :pressed and start.change is :nothing
+  proved require has_each_input_in_order(@steps)
+    and start.input != release.input
+    and start.source == release.source
+  proved require every step in @steps { step.input != start.input and step.input != release.input }
+  claim every key: Key { open_holds(@steps, key) == open_holds(old @steps, key) }
+  claim (old @steps).is_prefix_of(@steps) and has_each_input_in_order(@steps)
+  claim every i in old @steps.size..@steps.size {
+    @steps[i].continues(start)
+      or (@steps[i] == Step { ..release, change: @steps[i].change }
+        and (@steps[i].change == :stop(name) or @steps[i].change is :key(_, _)))
+  }
+
+  claim every other: Int {
+    other == start.input
+      or other == release.input
+      or rules.steps_of(@steps, other) == rules.steps_of(old @steps, other)
+  }
+
+  claim rules.is_cut_at(
+    release.at,
+    rules.steps_of(@steps, start.input),
+    rules.steps_of(@steps, release.input),
+    start.source,
+    :macro(name, :while_held),
+    profile,
+  )
+
+  macro = profile.macro(name)
   made = macro.moves.partition_point(move => move.offset <= release.at - start.at)
+  prove if made < macro.moves.size { macro.moves[made].offset > release.at - start.at }
+  prove if made > 0 { macro.moves[made - 1].offset <= release.at - start.at }
+  prove are_in_order(macro.moves)
+  prove every i, move in macro.moves { (i < made) == (start.at + move.offset <= release.at) }
   @schedule(macro.moves[..made], start)
+  proof added_steps_stand_apart(old @steps, @steps, start.input)
+  spec listed = @steps
+  proof added_steps_stand_apart(listed, listed, release.input)
   if made == macro.moves.size { return }
 
   @steps.push(Step { ..release, change: :stop(name) })
   @let_go(macros.held_after(macro.moves[..made]), release)
+  proof added_steps_stand_apart(listed, @steps, release.input)
+  prove rules.are_stop(@steps[listed.size..], start.source, name, macro.moves[..made])
 }
 
 fn Planner.let_go(edit self, keys: [Key], release: Step) {
+  claim every key: Key {
+    open_holds(@steps, key) == open_holds(old @steps, key) - keys.count(held => held == key)
+  }
+
+  claim (old @steps).is_prefix_of(@steps)
+  claim every i in old @steps.size..@steps.size {
+    @steps[i] == Step { ..release, change: @steps[i].change } and @steps[i].change is :key(:up, _)
+  }
+
+  claim rules.are_moves(@steps[old @steps.size..], release.source, :up, keys.reversed())
+
   for left, key in reverse keys {
     invariant every other: Key {
       open_holds(@steps, other)
@@ -304,5 +431,24 @@ fn Planner.let_go(edit self, keys: [Key], release: Step) {
     }
 
     @steps.push(Step { ..release, change: :key(:up, key) })
+  }
+}
+
+// A run whose button never comes up goes on to its end.
+fn Planner.finish_runs(edit self, profile: Profile) {
+  proved require @is_sound(@inputs.size)
+  claim every key: Key { open_holds(@steps, key) == open_holds(old @steps, key) }
+  claim @lists_runs(old @steps, @held, profile)
+
+  for done in 0..@held.size {
+    invariant every key: Key { open_holds(@steps, key) == open_holds(old @steps, key) }
+    invariant @lists_runs(old @steps, @held[..done], profile)
+
+    spec before = @steps
+    held = @held[done]
+    if held.action is :macro(name, :while_held) {
+      @schedule(profile.macro(name).moves, held.start)
+      proof added_steps_stand_apart(before, @steps, @held[done].start.input)
+    }
   }
 }

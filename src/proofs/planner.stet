@@ -8,11 +8,10 @@ spec fn Planner.is_sound(self, count: Int) -> Bool {
     and @owns_buttons()
     and @holds_gestures(count)
     and @knows_blocker(count)
-    and @is_queued()
+    and (every gesture in @gestures { gesture.decided_at() <= @now })
+    and @keeps_starts(count)
     and has_each_input_in_order(@steps)
-    and every step in @steps {
-      step.input < count and rules.is_truthful(step, @inputs, @gestures)
-    }
+    and every step in @steps { fits(step, @gestures, @inputs, count) }
 }
 
 spec fn Held.holds_on(self, key: Key) -> Int {
@@ -55,15 +54,54 @@ spec fn Planner.knows_blocker(self, count: Int) -> Bool {
   }
 }
 
-// Inputs take effect in the order that they came, each at one time, and none is ahead of `now`.
-spec fn Planner.is_queued(self) -> Bool {
-  every j, later in @steps {
-    rules.handled_at(later) <= @now and every i in 0..j {
-      (@steps[i].input < later.input and rules.handled_at(@steps[i]) <= rules.handled_at(later))
-        or (@steps[i].input == later.input
-          and rules.handled_at(@steps[i]) == rules.handled_at(later))
-    }
+// The step is true to one of the first `count` inputs, and counts from when that left the buffer.
+spec fn fits(step: Step, gestures: [Gesture], inputs: [Input], count: Int) -> Bool {
+  step.input < count
+    and rules.is_truthful(step, inputs, gestures)
+    and rules.may_stop(step, gestures, inputs)
+    and rules.handled_at(step) == rules.leaves_buffer_at(gestures, inputs, step.input)
+}
+
+// Each held press keeps the step that it began with. If its run is still to be listed, no step is
+// that press's yet.
+spec fn Planner.keeps_starts(self, count: Int) -> Bool {
+  every j, held in @held {
+    held.start.cause is :pressed
+      and held.start.change is :nothing
+      and fits(held.start, @gestures, @inputs, count)
+      and (every i in 0..j { @held[i].start.input < held.start.input })
+      and if rules.is_while_held(held.action) {
+        every step in @steps { step.input != held.start.input }
+      }
   }
+}
+
+// One of these is the press at `position`, and its run is still to be listed.
+spec fn defers(held: [Held], position: Int) -> Bool {
+  any each in held {
+    rules.is_while_held(each.action) and each.start.input == position
+  }
+}
+
+// The steps are `before`, and then the whole of each run that these presses had put off.
+spec fn Planner.lists_runs(self, before: [Step], held: [Held], profile: Profile) -> Bool {
+  has_each_input_in_order(@steps)
+    and (every step in @steps {
+      before.has(step) or any each in held { step.continues(each.start) }
+    })
+    and (every position: Int {
+      defers(held, position) or rules.steps_of(@steps, position) == rules.steps_of(before, position)
+    })
+    and every each in held {
+      if rules.is_while_held(each.action) {
+        rules.begins(
+          rules.steps_of(@steps, each.start.input),
+          each.start.source,
+          each.action,
+          profile,
+        )
+      }
+    }
 }
 
 // The steps are `before`, and then some that the input at `position` led to.
@@ -97,14 +135,90 @@ spec fn Step.continues(self, start: Step) -> Bool {
     and @delay == start.delay
     and @behind == start.behind
     and @cause is not :released(_)
+    and @change is :key(_, _) | :nothing
     and @at == start.at + rules.offset(@cause)
 }
 
 proof fn added_steps_stand_apart(before: [Step], after: [Step], position: Int) {
-  require before.is_prefix_of(after), every step in before { step.input < position }
+  require before.is_prefix_of(after), every step in before { step.input != position }
   require every i in before.size..after.size { after[i].input == position }
   claim rules.steps_of(after, position) == after[before.size..]
-  claim every earlier in 0..position {
-    rules.steps_of(after, earlier) == rules.steps_of(before, earlier)
+  claim every other: Int {
+    other == position or rules.steps_of(after, other) == rules.steps_of(before, other)
   }
+}
+
+proof fn inputs_leave_in_turn(steps: [Step], gestures: [Gesture], inputs: [Input]) {
+  require is_in_order(inputs), every step in steps { fits(step, gestures, inputs, inputs.size) }
+  claim rules.leave_in_turn(steps)
+}
+
+// Listing a run that was put off changes nothing that was said of other presses, or of releases.
+proof fn settled_inputs_stand(
+  planner: Planner,
+  steps: [Step],
+  gestures: [Gesture],
+  profile: Profile,
+  count: Int,
+) {
+  require planner.is_sound(count), rules.are_runs_of_presses(planner.gestures, planner.inputs)
+  require rules.presses_begin(planner.steps, planner.gestures, profile)
+  require rules.releases_undo(planner.steps, planner.gestures, planner.inputs, count)
+  require rules.releases_stop(planner.steps, planner.gestures, planner.inputs, profile, count)
+  require planner.gestures.is_prefix_of(gestures)
+  require every i in planner.gestures.size..gestures.size { gestures[i].position >= count }
+  require every position in 0..count {
+    defers(planner.held, position)
+      or rules.steps_of(steps, position) == rules.steps_of(planner.steps, position)
+  }
+
+  claim rules.presses_begin(steps, planner.gestures, profile)
+  claim rules.releases_undo(steps, gestures, planner.inputs, count)
+  claim rules.releases_stop(steps, gestures, planner.inputs, profile, count)
+
+  prove every position in 0..count {
+    rules.leaves_buffer_at(gestures, planner.inputs, position)
+      == rules.leaves_buffer_at(planner.gestures, planner.inputs, position)
+  }
+
+  prove every gesture in planner.gestures {
+    if defers(planner.held, gesture.position) {
+      rules.is_while_held(gesture.action) and gesture.is_held_after(planner.inputs, count)
+    }
+  }
+
+  prove every position, input in planner.inputs {
+    if input.direction is :up { not defers(planner.held, position) }
+  }
+}
+
+proof fn unreleased_runs_are_listed(before: Planner, after: Planner, profile: Profile) {
+  require before.is_sound(before.inputs.size), after.lists_runs(before.steps, before.held, profile)
+  require lists_unended(before.held, before.gestures, before.inputs, before.inputs.size)
+  claim rules.unreleased_runs_finish(after.steps, before.gestures, before.inputs, profile)
+  claim every step in after.steps {
+    fits(step, before.gestures, before.inputs, before.inputs.size)
+  }
+}
+
+// The rules look at a list of steps one input at a time, so they survive weaving.
+proof fn weaving_keeps_rules(
+  woven: [Step],
+  steps: [Step],
+  gestures: [Gesture],
+  inputs: [Input],
+  profile: Profile,
+) {
+  require every position: Int {
+    rules.steps_of(woven, position) == rules.steps_of(steps, position)
+  }
+
+  require rules.presses_begin(steps, gestures, profile)
+  require rules.releases_undo(steps, gestures, inputs, inputs.size)
+  require rules.releases_stop(steps, gestures, inputs, profile, inputs.size)
+  require rules.unreleased_runs_finish(steps, gestures, inputs, profile)
+  claim rules.presses_begin(woven, gestures, profile)
+  claim rules.releases_undo(woven, gestures, inputs, inputs.size)
+  claim rules.releases_stop(woven, gestures, inputs, profile, inputs.size)
+  claim rules.unreleased_runs_finish(woven, gestures, inputs, profile)
 }

@@ -2,7 +2,9 @@
 // only one stable sort, so it's enough to show that of an insertion sort.
 part of timeline
 
-spec fn is_sooner(first: Step, second: Step) -> Bool { first.at < second.at }
+spec fn is_sooner(first: Step, second: Step) -> Bool {
+  first.at < second.at or (first.at == second.at and first.input < second.input)
+}
 
 spec fn has_each_input_in_order(steps: [Step]) -> Bool {
   every j, later in steps {
@@ -23,12 +25,12 @@ proof fn sort_keeps_each_input(sorted: [Step], steps: [Step], position: Int) {
   stable_sorts_agree(sorted, insertion_sort(steps), steps, is_sooner)
 }
 
-spec fn insertion_point(steps: [Step], at: Int) -> Int {
+spec fn insertion_point(steps: [Step], added: Step) -> Int {
   claim 0 <= result <= steps.size
-  claim every i in 0..result { steps[i].at <= at }
-  claim if result < steps.size { steps[result].at > at }
+  claim every i in 0..result { not is_sooner(added, steps[i]) }
+  claim if result < steps.size { is_sooner(added, steps[result]) }
 
-  steps.find_where(step => step.at > at) else steps.size
+  steps.find_where(step => is_sooner(added, step)) else steps.size
 }
 
 spec fn insertion_sort(steps: [Step]) -> [Step] {
@@ -36,7 +38,7 @@ spec fn insertion_sort(steps: [Step]) -> [Step] {
 
   last = steps.last() else return []
   rest = insertion_sort(steps[..steps.size - 1])
-  cut = insertion_point(rest, last.at)
+  cut = insertion_point(rest, last)
   rest[..cut] + [last] + rest[cut..]
 }
 
@@ -46,7 +48,7 @@ spec fn origins(steps: [Step]) -> [Int] {
 
   last = steps.last() else return []
   rest = origins(steps[..steps.size - 1])
-  cut = insertion_point(insertion_sort(steps[..steps.size - 1]), last.at)
+  cut = insertion_point(insertion_sort(steps[..steps.size - 1]), last)
   rest[..cut] + [steps.size - 1] + rest[cut..]
 }
 
@@ -73,7 +75,7 @@ proof fn insertion_keeps_each_input(steps: [Step], position: Int) {
     insertion_is_stable_sort(rest)
 
     // The last step only passes those of other inputs.
-    passed = insertion_sort(rest)[insertion_point(insertion_sort(rest), last.at)..]
+    passed = insertion_sort(rest)[insertion_point(insertion_sort(rest), last)..]
     filter_none(passed, step => step.input == last.input)
   }
 }
