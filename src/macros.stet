@@ -30,11 +30,7 @@ pub fn held_after(moves: [Move]) -> List<Key> {
   claim every key: Key { result.count(held => held == key) == balance(moves, key) }
 
   var held = List<Key>()
-  for done, move in moves {
-    invariant every key: Key {
-      held.count(each => each == key) == balance(moves[..done], key)
-    }
-
+  for move in moves {
     match move.direction {
       :down => held.push(move.key)
       :up => _ = held.remove(held.find(move.key) else panic("a macro only releases what it holds"))

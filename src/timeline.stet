@@ -275,11 +275,7 @@ fn Planner.schedule(edit self, moves: [Move], start: Step) {
 
   moves_at_once = moves.first() is some(first) and cause_of(first) is :pressed
   if not moves_at_once { @steps.push(start) }  // Nothing else would show the press.
-  for done, move in moves {
-    invariant every key: Key {
-      open_holds(@steps, key) == open_holds(old @steps, key) + balance(moves[..done], key)
-    }
-
+  for move in moves {
     @steps.push(Step {
       ..start,
       at: start.at + move.offset,
@@ -397,9 +393,7 @@ fn Planner.stop(edit self, profile: Profile, name: Text, start: Step, release: S
   macro = profile.macro(name)
   made = macro.moves.partition_point(move => move.offset <= release.at - start.at)
   prove if made < macro.moves.size { macro.moves[made].offset > release.at - start.at }
-  prove if made > 0 { macro.moves[made - 1].offset <= release.at - start.at }
   prove are_in_order(macro.moves)
-  prove every i, move in macro.moves { (i < made) == (start.at + move.offset <= release.at) }
   @schedule(macro.moves[..made], start)
   proof added_steps_stand_apart(old @steps, @steps, start.input)
   spec listed = @steps

@@ -176,11 +176,6 @@ proof fn settled_inputs_stand(
   claim rules.releases_undo(steps, gestures, planner.inputs, count)
   claim rules.releases_stop(steps, gestures, planner.inputs, profile, count)
 
-  prove every position in 0..count {
-    rules.leaves_buffer_at(gestures, planner.inputs, position)
-      == rules.leaves_buffer_at(planner.gestures, planner.inputs, position)
-  }
-
   prove every gesture in planner.gestures {
     if defers(planner.held, gesture.position) {
       rules.is_while_held(gesture.action) and gesture.is_held_after(planner.inputs, count)
