@@ -97,9 +97,10 @@ Each line is `TIME down BUTTON` or `TIME up BUTTON`. Times never decrease, and e
 | `a = ctrl+c` | Holds these keys. They go down in order, and come up in reverse. |
 | `a = layer nav` | Keeps that layer open until the release. |
 | `a = macro dash` | Starts that macro. |
+| `a = macro burst while held` | Starts that macro, and stops it at the release. |
 | `a = none` | Does nothing, whatever the lower layers say. |
-| `a = tap esc hold layer nav` | Does one thing if it's released before the hold time, and another if not. Each is any of the above, but a tap can't open a layer. |
-| `… after 150` | Gives this hold its own time. It goes before any `or`. |
+| `a = tap esc hold layer nav` | Does one thing if it's released before the hold time, and another if not. Each is any of the above, but a tap can't open a layer or use `while held`. |
+| `… after 150` | Gives this hold its own time. It goes after any `while held`, and before any `or`. |
 | `… or press` | It's also a hold as soon as another button goes down. |
 | `… or tap` | It's also a hold as soon as another button has gone down and come up. |
 | `a+b = …` | A chord of two or more buttons, with any of these meanings. |
@@ -118,14 +119,30 @@ Each line is `TIME down BUTTON` or `TIME up BUTTON`. Times never decrease, and e
 
 **Macros.** Each press starts a new run, which goes on to its end whatever the buttons do, and then lets go of anything that it still holds. Runs may overlap, and the buffer doesn't hold them up.
 
+With `while held`, the run stops when its own press's release takes effect, which for a chord is the first release. The moves that are due in that millisecond are made, the rest are skipped, and the run lets go of any keys that it holds. Other runs go on, and holding the button for longer doesn't repeat the macro. [examples/burst.profile](examples/burst.profile) has `x = macro burst while held`:
+
+```
+$ printf '0 down x\n110 up x\n' | out/layers --all examples/burst.profile
+time  event                delay  reason
+   0  down f                   0  x pressed in base, starting macro burst
+  20  up f                     0  20 ms into macro burst (x at 0)
+ 100  down f                   0  100 ms into macro burst (x at 0)
+ 110  (macro burst stops)      0  x released, ending its press in base
+ 110  up f                     0  x released, ending its press in base
+
+4 key events, delayed by at most 0 ms.
+No key remains pressed.
+```
+
 [NOTES.md](NOTES.md) has the finer rules.
 
 ## What's proved, and what's tested
 These are proved for every profile and recording, of the events that a finished replay hands to the report. The claims are on `run` in [src/replay.stet](src/replay.stet), and [src/rules.stet](src/rules.stet) defines their terms. In this first list, times and delays are those before any holding back.
 - Once all buttons are up, the macros have ended and every event has been sent, no key remains pressed.
 - The game has a key down exactly while some source holds it, so it sees each key go down and up by turns.
-- A press does what it was decided to mean, and nothing else: it takes its keys in order, opens its layer, or makes every move of its macro at that move's time. It leaves a trace when it takes effect, even if no key moves then.
-- The first release of a press's or a chord's buttons undoes that, whatever the layers are by then. It lets go of the same keys in reverse, or closes that press's layer and leaves the others in their order. No other release has any effect on it, and none stops a macro.
+- A press does what it was decided to mean, and nothing else: it takes its keys in order, opens its layer, or makes each move of its macro at that move's time, up to the end or its stop. It leaves a trace when it takes effect, even if no key moves then.
+- The first release of a press's or a chord's buttons undoes that, whatever the layers are by then. It lets go of the same keys in reverse, or closes that press's layer and leaves the others in their order. No other release has any effect on it.
+- A run is only stopped by its own press's first release, and only if it was decided to mean `while held`. It makes just the moves that are due by the time that release leaves the buffer, or all of them if there's no release. If any are left, the release records the stop, and then lets go of just the keys that the run holds. If none is, the release does nothing.
 - Each press is looked up in the layers that earlier inputs left open, and those are the layers that a change of layers reports.
 - Every press is decided exactly once, alone or in a chord, in the order that they happened. Events are in order of time, and in the order of their inputs, except that a macro's later moves wait until they're due.
 - An event's delay is its time less its input's time, and for a macro, less how far into the macro it is. It's never negative, and never over the profile's longest hold time or chord time.
@@ -134,14 +151,15 @@ These are proved for every profile and recording, of the events that a finished 
 
 These are proved of key times, and of `--poll` (`check` in [src/polling.stet](src/polling.stet)).
 - Key events are sent in their order, and no press of a key, or gap between its presses, is shorter than its key time.
-- Only key events are held back, and none is if every key's time is 0. One that's held back is sent just as its own key's time runs out, or else together with the key event before it. It records which, and its delay grows by the wait.
+- Only key events are held back, and none is if every key's time is 0. One that's held back is sent just as its own key's time runs out, or else together with the key event before it. It records which, never names a key time of 0, and its delay grows by the wait.
 - `--poll N` finds every press and gap that's shorter than N as sent, and no other, in the order that they begin. It finds none if every key's time is at least N.
 
-The proofs begin after the files are read, and stop before the table is printed. They don't say that a replay finishes. It's checked at run time that a source never takes a key twice or lets go of one that it doesn't hold, and that each layer and macro that's used exists.
+The proofs begin after the files are read, and stop before the table is printed. They don't say that a replay finishes. It's checked at run time that a source never takes a key twice or lets go of one that it doesn't hold, that a stopped run has only released keys that it took, and that each layer and macro that's used exists.
 
 The rest is only tested:
 - Reading the files, which includes turning a macro's lines into moves.
 - Which binding or chord a press gets from the open layers, and whether it's a tap or a hold. Nor is it proved that a press is decided as early as it could be, or waits as long as the profile says.
+- The order in which a stopped run lets go of its keys, and that presses are decided the same with and without `while held`.
 - Which time each key gets from the `key-time` lines, and that presses are decided the same with and without them.
 - The wording of each reason, the table and the order of its rows, the summary, the wording of `--poll`'s list, and the exit codes.
 

@@ -119,6 +119,15 @@ test "the examples of polling in README.md" with scenarios {
   })
 }
 
+const example_burst: [u8] = embed "../examples/burst.profile"
+
+test "the example of 'while held' in README.md" with scenarios {
+  scenarios.run(main, autostart: false, files: [("profile", example_burst)], () => {
+    ran = run_command("--all profile", input: "0 down x\n110 up x\n")
+    expect ran.exit_code == 0 and readme.contains("examples/burst.profile\n{ran.stdout}```")
+  })
+}
+
 // Takes inputs such as "0 down a, 5 up a".
 fn expect_result(options: Str, profile: Str, inputs: Str, expected: CommandResult) {
   scenarios.run(main, autostart: false, files: [("p.profile", profile.bytes)], () => {
