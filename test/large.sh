@@ -54,3 +54,11 @@ END
 # Without the key time, every one of those presses and gaps is too short.
 grep -v key-time paced > unpaced
 [ "$("$PROGRAM" --poll 1000 unpaced presses | grep -c '^  x .* for 1 ms at ')" = 499999 ]
+
+# A quarter of a million runs of a macro with 200,000 moves are each stopped with a key down.
+awk 'BEGIN {
+  print "buttons a"; print "layer base"; print "a = macro fire while held"; print "macro fire"
+  for (shot = 0; shot < 100000; shot++) print "tap f for 2"
+}' > profile
+awk 'BEGIN { for (at = 0; at < 2500000; at += 10) { print at " down a"; print at + 3 " up a" } }' > presses
+expect_ending '1,000,000 key events, delayed by at most 0 ms.'
