@@ -397,7 +397,10 @@ fn Planner.stop(edit self, profile: Profile, name: Text, start: Step, release: S
   @schedule(macro.moves[..made], start)
   proof added_steps_stand_apart(old @steps, @steps, start.input)
   spec listed = @steps
-  proof added_steps_stand_apart(listed, listed, release.input)
+  prove rules.steps_of(listed, release.input).is_empty() by {
+    filter_none(listed, step => step.input == release.input)
+  }
+
   if made == macro.moves.size { return }
 
   @steps.push(Step { ..release, change: :stop(name) })

@@ -1,5 +1,5 @@
-// Shows that sorting the steps by time leaves each input's own steps in their order. A list has
-// only one stable sort, so it's enough to show that of an insertion sort.
+// Shows that sorting the steps by time and input leaves each input's own steps in their order. A
+// list has only one stable sort, so it's enough to show that of an insertion sort.
 part of timeline
 
 spec fn is_sooner(first: Step, second: Step) -> Bool {
