@@ -137,31 +137,46 @@ No key remains pressed.
 [NOTES.md](NOTES.md) has the finer rules.
 
 ## What's proved, and what's tested
-These are proved for every profile and recording, of the events that a finished replay hands to the report. The claims are on `run` in [src/replay.stet](src/replay.stet), and [src/rules.stet](src/rules.stet) defines their terms. In this first list, times and delays are those before any holding back.
+The proofs cover every profile and recording. They begin after the files are read, and stop before the table is printed. They take a press's meaning as given: choosing it is only tested.
+
+**Keys and layers**
 - Once all buttons are up, the macros have ended and every event has been sent, no key remains pressed.
-- The game has a key down exactly while some source holds it, so it sees each key go down and up by turns.
-- A press does what it was decided to mean, and nothing else: it takes its keys in order, opens its layer, or makes each move of its macro at that move's time, up to the end or its stop. It leaves a trace when it takes effect, even if no key moves then.
-- The first release of a press's or a chord's buttons undoes that, whatever the layers are by then. It lets go of the same keys in reverse, or closes that press's layer and leaves the others in their order. No other release has any effect on it.
-- A run is only stopped by its own press's first release, and only if it was decided to mean `while held`. It makes just the moves that are due by the time that release leaves the buffer, or all of them if there's no release. If any are left, the release records the stop, and then lets go of just the keys that the run holds. If none is, the release does nothing.
-- Each press is looked up in the layers that earlier inputs left open, and those are the layers that a change of layers reports.
-- Every press is decided exactly once, alone or in a chord, in the order that they happened. Events are in order of time, and in the order of their inputs, except that a macro's later moves wait until they're due.
-- An event's delay is its time less its input's time, and for a macro, less how far into the macro it is. It's never negative, and never over the profile's longest hold time or chord time.
-- An input takes effect as soon as it's decided, unless it's marked as buffered. Then it takes effect later, just when the earlier press that it names is decided.
-- No press takes effect before it's decided. Given the same open layers, it would be decided the same way whatever inputs came after that time (`decide_ignores_future` in [src/gestures.stet](src/gestures.stet)). A buffered press's layers can still depend on those inputs. That the whole replay up to some time is unchanged by later inputs is only tested.
+- A key is down just while some button, chord or macro holds it. The game sees it go down and up by turns.
+- A press does what it means and nothing else: it presses its keys in order, opens its layer, or starts its macro. Every press or chord is recorded, even if no key moves.
+- A release undoes its own press and no other, even if the layers have changed. It lets go of the same keys in reverse, or closes the same layer. For a chord, only the first release counts.
+- Above the first layer, the open layers are those whose presses haven't ended, in the order that they were opened. These are the layers used for the next press, and reported when the layers change.
 
-These are proved of key times, and of `--poll` (`check` in [src/polling.stet](src/polling.stet)).
+**Macros**
+- A run makes each of its moves on time, until it ends or is stopped.
+- Only a `while held` run is stopped, and only by its own release, when that leaves the buffer. The moves that are due by then are made, and the rest are skipped.
+- If any are skipped, the stop is recorded, and the run lets go of just the keys that it holds. If none is, the release does nothing.
+
+**Order and delay**, before any holding back for key times
+- No press is lost or counted twice. Inputs take effect in the order that they happened, though a running macro's moves fall between them. Time never runs backward.
+- An input takes effect as soon as it's decided, and no sooner. If an earlier press is still undecided, it waits just until that one is decided, and names it.
+- An event's delay is the time from its input until that input took effect. It's never negative, and never more than the profile's longest hold time or chord time.
+- Given the same open layers, a press is decided the same way whatever happens after the decision.
+
+**Key times and `--poll`**
 - Key events are sent in their order, and no press of a key, or gap between its presses, is shorter than its key time.
-- Only key events are held back, and none is if every key's time is 0. One that's held back is sent just as its own key's time runs out, or else together with the key event before it. It records which, never names a key time of 0, and its delay grows by the wait.
-- `--poll N` finds every press and gap that's shorter than N as sent, and no other, in the order that they begin. It finds none if every key's time is at least N.
+- Only key events are held back, and none is if every key's time is 0.
+- An event is held back just until its own key's time has run out and the key event before it has been sent. The wait is added to its delay. It records which of the two it waited for, and never blames a key time of 0.
+- `--poll N` finds every press and gap that's shorter than N, and no other, in the order that they begin. It finds none if every key's time is at least N. It looks at one key at a time, so even when it says "misses nothing", a game could miss two keys being down together.
 
-The proofs begin after the files are read, and stop before the table is printed. They don't say that a replay finishes. It's checked at run time that a source never takes a key twice or lets go of one that it doesn't hold, that a stopped run has only released keys that it took, and that each layer and macro that's used exists.
+The claims are on `run` in [src/replay.stet](src/replay.stet), `decide_ignores_future` in [src/gestures.stet](src/gestures.stet) and `check` in [src/polling.stet](src/polling.stet). [src/rules.stet](src/rules.stet) defines their terms.
+
+It isn't proved that a replay finishes. These are checked on every replay, and the program would stop if one failed:
+- No press or macro takes a key twice, or lets go of one that it doesn't hold.
+- Each layer and macro that's used exists.
 
 The rest is only tested:
-- Reading the files, which includes turning a macro's lines into moves.
-- Which binding or chord a press gets from the open layers, and whether it's a tap or a hold. Nor is it proved that a press is decided as early as it could be, or waits as long as the profile says.
-- The order in which a stopped run lets go of its keys, and that presses are decided the same with and without `while held`.
-- Which time each key gets from the `key-time` lines, and that presses are decided the same with and without them.
-- The wording of each reason, the table and the order of its rows, the summary, the wording of `--poll`'s list, and the exit codes.
+- Reading the files, which includes turning a macro's lines into moves, and giving each key its time from the `key-time` lines.
+- Which binding or chord a press gets from the open layers, and whether it's a tap or a hold.
+- That a press waits as long as the profile says, and is decided as early as it could be.
+- That presses are decided the same with and without `while held` or `key-time`.
+- That later inputs never change an earlier part of the replay. The proof above is of one press at a time.
+- The order in which a stopped run lets go of its keys.
+- The table and the order of its rows, the wording of reasons and of `--poll`'s list, the summary, and the exit codes.
 
 The tests compare random replays with a separate model that ticks once a millisecond and keeps a real buffer, and a queue for key times. They compare every printed row, with its delay and reason, the summary, and what `--poll` finds.
 
