@@ -16,3 +16,25 @@ The first is a limit of `--poll`, and README.md or NOTES.md allows the rest. Eac
 4. **With a key time, a stopped macro can go on firing.** With `key-time 17`, and a macro `while held` on x that taps f five times, 5 ms apart, `0 down x, 16 up x` stops the run at 16. But f still goes down at 34, 68 and 102, since those strokes were already held back. Any dodge would wait behind them.
 5. **A chord can be a hold after 1 ms.** With `chord-time 80` and `a+b = tap x hold y after 40`, the presses `0 down a, 50 down b, 51 up b` send y, as "a+b held for 40 ms". And with `chord-time 0` no chord ever fires, even for presses in the same millisecond. Neither profile gets a warning.
 6. **A stop can cut a timed tap short.** A `tap f for 20` that's stopped after 3 ms has f down for 3 ms, which a game could miss. This is the open question in NOTES.md.
+
+## 2027-01-09, at f54e4d7: one answer that NOTES.md rules out
+I looked where the review above didn't. What I tried, on the built program:
+- The reasons of 20,000 random replays (550,000 rows), checked against the presses and the profile: the buttons, layers and times that they name, and that their waits account for the delay.
+- The same replays with the profile's lines shuffled, every name changed to a word such as `hold` or `after`, the times scaled and shifted, the recording cut short or played twice, and without `--all`. Each changed only as it should.
+- Large profiles: 50,000 layers and macros, 2,000 buttons held at once, and four million macro moves (about a second and 1 GB). A million inputs took 1.2 s with 286 chords, and 18 s with all 4,083 chords of 12 buttons.
+- A writer and a reader that each stall for 70 s, named and non-blocking pipes, a terminal, a file name that isn't UTF-8, and odd or repeated options.
+
+In the inputs below, a comma stands for a new line.
+
+### Bug: a tap can last 460 ms, where NOTES.md says 0
+- **Input:** examples/handheld.profile, with `0 down l, 10 down start, 50 up l, 600 up start`.
+- **The right answer, by NOTES.md:** tab goes down and up at 50, since "With no key time, a tap lasts 0 ms".
+- **What it did:** tab is down from 50 to 510, and is still down when ctrl+s is sent. A quick roll shows it too: `0 down l, 40 down a, 50 up l, 200 up a` has tab down for 40 ms.
+- **That note's next sentence fails too,** on "any press that's over before it leaves the buffer". With `0 down start, 400 down up, 410 down l, 420 up up, 700 up start, 800 up l`, the press is over at 420 and leaves the buffer at 500, but w is down from 500 to 610.
+
+The note may be what's wrong. README.md says that releases wait behind an undecided press, and that inputs take effect in order, and the program does just that. Both can't hold for these inputs.
+
+### For the owner to decide
+1. **A tap's keys are still down for a press that's rolled into it.** With `key-time 17`, `a = tap ctrl+c hold alt` and `b = w`, the presses `0 down a, 40 down b, 50 up a, 90 up b` have ctrl and w down together from 50 to 67. So the game gets ctrl+w, though a was only tapped. With `a = tap e hold alt` and `b = e`, the same presses give one stroke of e for two. `--poll 17` says "misses nothing" for both. Should a tap end before the presses that waited behind it? That would settle the first half of the bug above too, but the last ticket's cases have a buffered release inside a tap.
+2. **A second button for an open layer moves it to the top.** With `l = layer nav`, `m = layer items` and `r = layer nav`, the presses `0 down l, 10 down m, 20 down r, 50 up r` show `(layers: base nav items nav)` at 20. nav outranks items until 50, and then drops below it again. README.md says that layers stack "in the order that they're opened", and NOTES.md only that such a layer stays open.
+3. **Two messages mislead.** `a = hold shift` gets "unknown key 'hold' (declare it with 'keys')", but no key can have that name. And README.md's `(echo 'key-time 17'; cat PROFILE)` spoils a profile that begins with a byte order mark: line 2 is refused for a word that can't be seen.
