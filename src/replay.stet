@@ -86,6 +86,10 @@ pub fn run(profile: Profile, recording: Recording) -> Replay {
     recording.inputs.size,
   )
 
+  // A tap's keys go down and come straight up, with nothing between.
+  claim rules.taps_are_released(result.gestures, recording.inputs)
+  claim rules.taps_stand_together(result.steps(), result.gestures)
+
   // A macro that runs while held does what any run does, until its own release leaves the buffer.
   claim rules.releases_stop(
     result.steps(),

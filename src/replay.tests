@@ -1,6 +1,7 @@
 import ./handheld { Sent }
 import ./parser
 import ./samples { Sample }
+import ./timeline { Change }
 
 // Takes inputs such as "0 down a, 5 up a", and returns what the game receives in the same form.
 fn received(profile_text: Str, inputs: Str) -> Text {
@@ -276,6 +277,36 @@ test "every press is in exactly one gesture, in the order that they happened" (s
   sample = samples.generate(seed)
   expect replay_sample(sample).gestures.flat_map(gesture => copy gesture.buttons)
     == sample.events.filter(event => event.is_down).map(event => copy event.button)
+}
+
+test "a tap's keys go down and come straight up, but for those that another source holds" (
+  seed: u64,
+) {
+  for sample in [samples.generate(seed), samples.generate_paced(seed)] {
+    played = replay_sample(sample)
+    sent = played.entries.filter(entry => entry.is_sent())
+    for source, gesture in played.gestures {
+      :keys(keys) = gesture.action else continue
+      if gesture.tap_or_hold?.verdict != :tapped { continue }
+
+      start = played.entries.find_where(entry => entry.step.source == source)
+        else panic("every press has a step")
+      before = played.entries[..start].filter(entry => entry.is_sent())
+      free = keys.filter(key => {
+        before.count(entry => entry.step.change == :key(:down, key))
+          == before.count(entry => entry.step.change == :key(:up, key))
+      })
+
+      stroke = sent[before.size..].first_items(2 * free.size)
+      expect stroke.map(entry => copy entry.step.change)
+        == free.map(key => Change.key(:down, key))
+          + free.reversed().map(key => Change.key(:up, key))
+      expect stroke == sent.filter(entry => entry.step.source == source)
+      if keys.all(key => sample.key_time_of(key) == 0) {
+        expect stroke.all(entry => entry.at() == stroke[0].at())
+      }
+    }
+  }
 }
 
 test "the past doesn't depend on what's pressed later" (seed: u64) {

@@ -165,6 +165,38 @@ pub spec fn releases_undo(steps: [Step], gestures: [Gesture], inputs: [Input], c
   }
 }
 
+pub spec fn taps_keys(gesture: Gesture) -> Bool {
+  gesture.action is :keys(_)
+    and gesture.tap_or_hold is some(decision)
+    and decision.verdict is :tapped
+}
+
+// Each tap has a release, so `releases_undo` has its keys come up.
+pub spec fn taps_are_released(gestures: [Gesture], inputs: [Input]) -> Bool {
+  every gesture in gestures {
+    if taps_keys(gesture) {
+      any position in 0..inputs.size { gesture.ends_at(inputs, position) }
+    }
+  }
+}
+
+// A tap's steps are all at one time and waited behind the same press, if any. Those of its press
+// come first, and no other source has a step between them.
+pub spec fn taps_stand_together(steps: [Step], gestures: [Gesture]) -> Bool {
+  every k, last in steps {
+    every i, first in steps[..k] {
+      if first.source == last.source
+          and gestures.get(last.source) is some(gesture)
+          and taps_keys(gesture) {
+        first.at == last.at
+          and first.behind == last.behind
+          and first.input <= last.input
+          and every j in i..k { steps[j].source == last.source }
+      }
+    }
+  }
+}
+
 // The run makes just the moves that are due by `time`. If any are left, its release stops it and
 // lets go of just the keys that it holds. If none is, its release does nothing.
 pub spec fn is_cut_at(
