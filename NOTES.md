@@ -14,6 +14,8 @@
 8. `key-time` never adds, drops or reorders a key event, and sends none later than rules 4 and 7 need. `--poll` changes no event.
 9. A release stops only the run that its own press began, and only if that press's binding said `while held`.
 10. Until it's stopped, a run does just what it would without `while held`.
+11. No other key event comes between a tap's keys going down and coming up, and with no key time a tap lasts 0 ms. A key that another source holds stays down through it.
+12. A tap's release is the only input that takes effect out of order, and that changes neither how nor when any press is decided.
 
 ## Other rules
 - No layer stays on after its button is up, so there are no toggles and no one-shot layers.
@@ -23,14 +25,16 @@
 - `while` and `held` aren't reserved, so a key, a button, a layer or a macro can have either name.
 - Buffered presses don't keep their spacing, but all take effect as soon as they can. Two presses of a macro can then start it twice in the same millisecond. The runs share their keys, so the game gets one stroke, whatever the key time.
 - A chord's hold time counts from its first press. So if the hold time is shorter than the chord time, a slowly completed chord is a hold however soon it's released.
-- With no key time, a tap lasts 0 ms. So does any press that's over before it leaves the buffer, or before its wait for a chord ends.
+- A plain press that's over before it leaves the buffer, or before its wait for a chord ends, can last 0 ms. It lasts longer if its release has to wait behind another undecided press.
+- The delay of a tap's release counts from the real release. Its rows say "buffered until" just when the tap's own press does, and name the same press.
+- A tapped button counts as down until its real release, so it can't join a chord that began before then.
 - A new press of a key that's only being kept down for its key time is a separate stroke.
 - If an event's own key's time and the key event before it hold it back equally, its reason names its own key. But a key whose time is 0 is never the reason, so then it names the key event before it.
 - With `--all`, rows in parentheses are never held back, and hold nothing back. Rows with equal times keep the order that they'd have without `key-time`.
 - It's a mistake to give the general key time twice, to give one key's time twice, even on one line, or to give a time to a key that's neither standard nor declared above.
 - `--poll` lists presses and gaps in the order of the events that begin them. It leaves out a press that never ends, and the time before a key's first press or after its last.
 - A time limit is exclusive: a release exactly at the hold time is a hold, and a press exactly at the chord time is too late.
-- Within one millisecond, running macros go first, oldest first, and then inputs in the order of their lines.
+- Within one millisecond, running macros go first, oldest first, and then inputs in the order of their lines, but for a tap's release.
 - A layer that binds a button by itself, even to `none`, hides the lower layers' chords that use that button.
 - A button that's already down when a chord's first press is handled can't join that chord, and no press waits for it.
 - The release of an outside button doesn't break a chord. It takes effect after the chord does.

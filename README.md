@@ -115,7 +115,7 @@ Each line is `TIME down BUTTON` or `TIME up BUTTON`. Times never decrease, and e
 
 **Chords.** The buttons may go down in any order, and the longest completed chord wins. The wait ends as soon as no longer one is possible: when one of its buttons comes up, an outside button goes down, or the time runs out. The first release ends the chord.
 
-**The buffer.** While a press is undecided, later presses and releases wait behind it. Each one's timers count from when it really happened, so waits don't add up.
+**The buffer.** While a press is undecided, later presses and releases wait behind it. Each one's timers count from when it really happened, so waits don't add up. Inputs then take effect in order, with one exception: a tap's keys go down and come straight up, in reverse, before any other buffered input takes effect. The same goes for a chord's tap.
 
 **Macros.** Each press starts a new run, which goes on to its end whatever the buttons do, and then lets go of anything that it still holds. Runs may overlap, and the buffer doesn't hold them up.
 

@@ -24,6 +24,8 @@ pub fn Gesture.decided_at(self) -> Int {
   max(@chord_decided_at, decision.at)
 }
 
+pub fn Gesture.is_tap(self) -> Bool { @tap_or_hold?.verdict is some(:tapped) }
+
 // Its first press is the input that it names, and it's decided no sooner than that.
 pub spec fn Gesture.starts_in(self, inputs: [Input]) -> Bool {
   press = inputs.get(@position) else return false

@@ -215,6 +215,7 @@ fn Handheld.handle_oldest(edit self) -> Bool {
   why = @explain(cause, oldest.at, ready_at: max(gathered.known_at, verdict.known_at))
   called = if count == 1 { "its {verdict.kind}" } else { "the {verdict.kind} of {names}" }
   @begin(Press { buttons: members, called: called + place }, act, oldest.at, why)
+  if verdict.kind == "tap" { @end_tap(why) }
   if @unblocked_by is none { @unblocked_by = names }
   true
 }
@@ -326,6 +327,15 @@ fn Handheld.begin(edit self, press: Press, act: Act, pressed_at: Int, why: Why) 
       if @log.rows.size == rows_before { @add_row("(nothing)", why) }
     }
   }
+}
+
+// Ends the newest press at once. Its release stays in the buffer, where it has nothing left to end.
+fn Handheld.end_tap(edit self, press: Why) {
+  tap = @presses.pop() else panic("it has just begun")
+  event = @buffer.first_where(event => tap.buttons.has(event.button)) else panic("it was released")
+  cause = "{event.button} released, ending {tap.called}"
+  why = Why { delay: @now - event.at, cause, buffered: press.buffered }
+  for key in reverse tap.keys { @tell_game(is_down: false, key, why) }
 }
 
 fn Handheld.release(edit self, event: Event) {

@@ -554,8 +554,8 @@ test "a buffered release stops its run when it leaves the buffer" with scenarios
      100  down f                   0  100 ms into macro burst (x at 0)
      120  up f                     0  120 ms into macro burst (x at 0)
      170  down tab               140  l tapped for 140 ms in base
-     170  (macro burst stops)    120  x released, ending its press in base; buffered until l was decided
      170  up tab                   0  l released, ending its tap in base
+     170  (macro burst stops)    120  x released, ending its press in base; buffered until l was decided
 
     6 key events, delayed by at most 140 ms.
     No key remains pressed.

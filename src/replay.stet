@@ -69,7 +69,8 @@ pub fn run(profile: Profile, recording: Recording) -> Replay {
     rules.is_truthful(entry.step, recording.inputs, result.gestures)
   }
 
-  // No press is lost, repeated or reordered, and inputs take effect in the order that they came.
+  // No press is lost, repeated or reordered, and inputs take effect in the order that they came,
+  // but for a tap's release.
   claim rules.are_runs_of_presses(result.gestures, recording.inputs)
   claim rules.buttons_of(result.gestures) == presses(recording.inputs)
   claim rules.leave_in_turn(result.steps())

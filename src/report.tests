@@ -26,8 +26,8 @@ const dual = """
 test "a tap says how long it was, and a buffered press says what it waited for" {
   expect rows(dual, "0 down l, 10 down a, 30 up l, 40 up a") == [
     "30 down esc 30 l tapped for 30 ms in base",
-    "30 down x 20 a pressed in base; buffered until l was decided",
     "30 up esc 0 l released, ending its tap in base",
+    "30 down x 20 a pressed in base; buffered until l was decided",
     "40 up x 0 a released, ending its press in base",
   ]
 }
@@ -66,10 +66,10 @@ test "each run of a macro is named, and keeps the delay of its start" {
 }
 
 test "an input says that it was buffered if it waited even 1 ms, and not otherwise" {
-  expect rows(dual, "0 down l, 29 down a, 30 up l")[1]
+  expect rows(dual, "0 down l, 29 down a, 30 up l")[2]
     == "30 down x 1 a pressed in base; buffered until l was decided"
-  expect rows(dual, "0 down l, 30 down a, 30 up l")[1] == "30 down x 0 a pressed in base"
-  expect rows(dual, "0 down a, 5 down l, 29 up a, 30 up l")[2]
+  expect rows(dual, "0 down l, 30 down a, 30 up l")[2] == "30 down x 0 a pressed in base"
+  expect rows(dual, "0 down a, 5 down l, 29 up a, 30 up l")[3]
     == "30 up x 1 a released, ending its press in base; buffered until l was decided"
 }
 
@@ -144,7 +144,7 @@ test "a key's own time is named in a tie, unless it's 0" {
 }
 
 test "holding back comes last in a reason, and adds to the wait in the buffer" {
-  expect rows("key-time 50\n{dual}", "0 down a, 5 down l, 10 up a, 30 up l")[2]
+  expect rows("key-time 50 x\n{dual}", "0 down a, 5 down l, 10 up a, 30 up l")[3]
     == "50 up x 40 a released, ending its press in base; buffered until l was decided; held back 20 ms to keep x down"
 }
 

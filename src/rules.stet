@@ -31,18 +31,18 @@ pub spec fn buttons_of(gestures: [Gesture]) -> [Button] {
   gestures.flat_map(gesture => gesture.buttons)
 }
 
-// A later input's step only overtakes an earlier one's if that's further on in a macro, and isn't
+// A later turn's step only overtakes an earlier one's if that's further on in a macro, and isn't
 // due yet.
 pub spec fn may_precede(first: Step, second: Step) -> Bool {
-  first.input <= second.input or handled_at(second) <= first.at < second.at
+  first.turn <= second.turn or handled_at(second) <= first.at < second.at
 }
 
-// Inputs leave the buffer in order, and each at just one time. So all of a macro's moves count from
-// the same start.
+// Inputs leave the buffer in their turns, and each at just one time. So all of a macro's moves
+// count from the same start.
 pub spec fn leave_in_turn(steps: [Step]) -> Bool {
   every one in steps {
     every other in steps {
-      if one.input <= other.input { handled_at(one) <= handled_at(other) }
+      if one.turn <= other.turn { handled_at(one) <= handled_at(other) }
     }
   }
 }
@@ -63,7 +63,8 @@ pub spec fn leaves_buffer_at(gestures: [Gesture], inputs: [Input], position: Int
   if last.position <= position { max(earlier, last.decided_at()) } else { earlier }
 }
 
-// The step names the input that led to it, its true delay, and the press that it waited behind.
+// The step names the input that led to it, its turn, its true delay, and the press that it waited
+// behind.
 pub spec fn is_truthful(step: Step, inputs: [Input], gestures: [Gesture]) -> Bool {
   input = inputs.get(step.input) else return false
   gesture = gestures.get(step.source) else return false
@@ -73,17 +74,24 @@ pub spec fn is_truthful(step: Step, inputs: [Input], gestures: [Gesture]) -> Boo
     gesture.position == step.input
   }
 
+  // Every input has a turn of its own but a tap's release, which goes with its press.
+  goes_with_press = step.cause is not :released(_) or taps_keys(gesture)
+  names_its_turn = step.turn == if goes_with_press { gesture.position } else { step.input }
+
   // An input takes effect as soon as its meaning is known, or else when an earlier press's is.
-  ready_at = if step.cause is :released(_) { input.at } else { gesture.decided_at() }
+  ready_at = if goes_with_press { gesture.decided_at() } else { input.at }
   names_its_wait = if step.behind is some(source) {
     gestures.get(source) is some(blocker)
-      and blocker.position < step.input
+      and blocker.position < step.turn
       and handled_at(step) == blocker.decided_at() > ready_at
   } else {
     handled_at(step) == ready_at
   }
 
-  names_its_input and names_its_wait and step.delay == handled_at(step) - input.at >= 0
+  names_its_input
+    and names_its_turn
+    and names_its_wait
+    and step.delay == handled_at(step) - input.at >= 0
 }
 
 // A run is only stopped by its own press's release, and only if it's bound `while held`.

@@ -24,6 +24,7 @@ pub type Cause =
 pub data Step {
   at: Int,
   input: Size,      // The position of the press or release that led to this.
+  turn: Size,       // Its place in the buffer. That's `input`, but a tap's release has its press's.
   delay: Int,       // How long after its input this happens.
   behind: Source?,  // The earlier press that kept its input in the buffer, if one did.
   source: Source,
@@ -160,10 +161,11 @@ pub fn plan(profile: Profile, recording: Recording) -> Timeline {
   )
   proof unreleased_runs_are_listed(unfinished, planner, profile)
 
-  // Each run's steps were listed together, and this weaves them in with the rest. The sort has to
-  // be stable, so that one input's steps in the same millisecond stay in their order.
+  // Each run's steps were listed together, and this weaves them in with the rest. It also moves a
+  // tap's release up to its press. The sort has to be stable, so that one input's steps in the same
+  // millisecond stay in their order.
   spec unsorted = planner.steps
-  planner.steps.sort_by(step => (step.at, step.input))
+  planner.steps.sort_by(step => (step.at, step.turn, step.input))
   prove every key: Key { open_holds(planner.steps, key) == open_holds(unsorted, key) } by {
     permutation_sum(planner.steps, unsorted, step => step.effect_on(key))
   }
@@ -199,7 +201,7 @@ fn Planner.advance(edit self, source: Source, cause: Cause, input: Size, ready_a
     @last_decided = source
   }
 
-  Step { at: @now, input, delay: @now - @inputs[input].at, behind, source, cause }
+  Step { at: @now, input, turn: input, delay: @now - @inputs[input].at, behind, source, cause }
 }
 
 fn Planner.begin(edit self, profile: Profile, take gesture: Gesture) {
@@ -342,7 +344,16 @@ fn Planner.release(edit self, profile: Profile, position: Size) {
   @down.swap_remove(input.button)
   slot = @held.find_where(held => held.buttons.has(input.button)) else return
   ended = @held.remove(slot)
-  step = @advance(ended.start.source, :released(input.button), position, ready_at: input.at)
+  cause = Cause.released(input.button)
+
+  // A tap's keys come up in its press's turn. Its button was still in `down` for the presses
+  // between, as their chords depend on what was really down.
+  step = if ended.action is :keys(_) and @gestures[ended.start.source].is_tap() {
+    Step { ..ended.start, input: position, delay: ended.start.at - input.at, cause }
+  } else {
+    @advance(ended.start.source, cause, position, ready_at: input.at)
+  }
+
   prove fits(step, @gestures, @inputs, position + 1)
   match ended.action {
     :layer(_) => @steps.push(Step { ..step, change: :layers(@stack()) })
