@@ -144,6 +144,7 @@ The proofs cover every profile and recording. They begin after the files are rea
 - A key is down just while some button, chord or macro holds it. The game sees it go down and up by turns.
 - A press does what it means and nothing else: it presses its keys in order, opens its layer, or starts its macro. Every press or chord is recorded, even if no key moves.
 - A release undoes its own press and no other, even if the layers have changed. It lets go of the same keys in reverse, or closes the same layer. For a chord, only the first release counts.
+- A tap's keys go down and come straight up, with no other event between. Before any holding back for key times, that takes 0 ms.
 - Above the first layer, the open layers are those whose presses haven't ended, in the order that they were opened. These are the layers used for the next press, and reported when the layers change.
 
 **Macros**
@@ -152,8 +153,8 @@ The proofs cover every profile and recording. They begin after the files are rea
 - If any are skipped, the stop is recorded, and the run lets go of just the keys that it holds. If none is, the release does nothing.
 
 **Order and delay**, before any holding back for key times
-- No press is lost or counted twice. Inputs take effect in the order that they happened, though a running macro's moves fall between them. Time never runs backward.
-- An input takes effect as soon as it's decided, and no sooner. If an earlier press is still undecided, it waits just until that one is decided, and names it.
+- No press is lost or counted twice. Inputs take effect in the order that they happened, but a tap's release goes with its press, and a running macro's moves fall between them. Time never runs backward.
+- An input takes effect as soon as it's decided, and no sooner. If an earlier press is still undecided, it waits just until that one is decided, and names it. A tap's release only waits if its press does, and names the same press.
 - An event's delay is the time from its input until that input took effect. It's never negative, and never more than the profile's longest hold time or chord time.
 - Given the same open layers, a press is decided the same way whatever happens after the decision.
 

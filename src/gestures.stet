@@ -49,6 +49,23 @@ pub spec fn Gesture.ends_at(self, inputs: [Input], position: Int) -> Bool {
   position < inputs.size and @is_held_after(inputs, position) and @is_let_go_by(inputs[position])
 }
 
+// If it's a tap, its release has happened by the time that it's decided.
+pub spec fn Gesture.ends_in_time(self, inputs: [Input]) -> Bool {
+  if @is_tap() {
+    any position in 0..inputs.size {
+      @ends_at(inputs, position) and inputs[position].at <= @decided_at()
+    }
+  }
+}
+
+proof fn is_held_or_has_ended(gesture: Gesture, inputs: [Input], count: Int) {
+  require gesture.position < count <= inputs.size and inputs[gesture.position].direction is :down
+  claim gesture.is_held_after(inputs, count)
+    or any position in 0..count { gesture.ends_at(inputs, position) }
+
+  if count > gesture.position + 1 { is_held_or_has_ended(gesture, inputs, count - 1) }
+}
+
 // Decides the press at `position`. `down` has the buttons that went down before it.
 pub fn decide(
   profile: Profile,
@@ -60,6 +77,7 @@ pub fn decide(
   proved require position < inputs.size and inputs[position].direction is :down
   proved require is_in_order(inputs)
   claim result.starts_in(inputs) and result.position == position
+  claim result.ends_in_time(inputs)
   claim every member in result.buttons { member == inputs[position].button or not down.has(member) }
   claim result.buttons.is_prefix_of(presses(inputs[position..]))
     and chords.are_distinct(result.buttons)
@@ -85,6 +103,13 @@ pub fn decide(
     gesture.bind(binding, later)
   }
 
+  prove if gesture.is_tap() {
+    any i in position..inputs.size {
+      gesture.is_let_go_by(inputs[i]) and inputs[i].at <= gesture.decided_at()
+    }
+  }
+
+  proof is_held_or_has_ended(gesture, inputs, inputs.size)
   gesture
 }
 

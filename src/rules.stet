@@ -84,6 +84,7 @@ pub spec fn is_truthful(step: Step, inputs: [Input], gestures: [Gesture]) -> Boo
     gestures.get(source) is some(blocker)
       and blocker.position < step.turn
       and handled_at(step) == blocker.decided_at() > ready_at
+      and every earlier in 0..source { gestures[earlier].decided_at() < blocker.decided_at() }
   } else {
     handled_at(step) == ready_at
   }

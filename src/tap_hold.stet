@@ -21,6 +21,12 @@ pub fn decide(
   interruption: Interruption,
 ) -> Decision {
   claim result.at <= deadline
+  claim if result.verdict is :tapped {
+    any input in later {
+      input.direction is :up and buttons.has(input.button) and input.at == result.at
+    }
+  }
+
   claim result == watch(buttons, later, 0, deadline, interruption)
 
   var pressed_since = Set<Button>()

@@ -81,6 +81,8 @@ pub fn plan(profile: Profile, recording: Recording) -> Timeline {
 
   claim rules.presses_begin(result.steps, result.gestures, profile)
   claim rules.releases_undo(result.steps, result.gestures, recording.inputs, recording.inputs.size)
+  claim rules.taps_are_released(result.gestures, recording.inputs)
+  claim rules.taps_stand_together(result.steps, result.gestures)
   claim rules.releases_stop(
     result.steps, result.gestures, recording.inputs, profile, recording.inputs.size,
   )
@@ -98,6 +100,7 @@ pub fn plan(profile: Profile, recording: Recording) -> Timeline {
     invariant held_layers(planner.held)
       == rules.open_layers(planner.gestures, recording.inputs, index)
     invariant rules.are_runs_of_presses(planner.gestures, recording.inputs)
+    invariant every gesture in planner.gestures { gesture.ends_in_time(recording.inputs) }
     invariant rules.presses_begin(planner.steps, planner.gestures, profile)
     invariant rules.releases_undo(planner.steps, planner.gestures, recording.inputs, index)
     invariant rules.releases_stop(planner.steps, planner.gestures, recording.inputs, profile, index)
@@ -178,6 +181,7 @@ pub fn plan(profile: Profile, recording: Recording) -> Timeline {
 
   proof weaving_keeps_rules(planner.steps, unsorted, planner.gestures, recording.inputs, profile)
   proof inputs_leave_in_turn(planner.steps, planner.gestures, recording.inputs)
+  proof sorting_joins_taps(planner.steps, planner.gestures, recording.inputs)
   Timeline { gestures: planner.gestures, steps: planner.steps }
 }
 
@@ -297,6 +301,7 @@ fn Planner.release(edit self, profile: Profile, position: Size) {
   proved require @is_sound(position)
     and position < @inputs.size
     and @inputs[position].direction is :up
+  proved require every gesture in @gestures { gesture.ends_in_time(@inputs) }
   claim @is_sound(position + 1)
   claim every button: Button {
     @down.has(button) == ((old @down).has(button) and button != @inputs[position].button)
@@ -305,7 +310,7 @@ fn Planner.release(edit self, profile: Profile, position: Size) {
   claim @now <= max(old @now, @inputs[position].at)
   claim every step in @steps {
     (old @steps).has(step)
-      or (step.input == position and step.delay == @now - @inputs[position].at)
+      or (step.input == position and step.delay <= @now - @inputs[position].at)
       or any held in old @held { step.continues(held.start) }
   }
 

@@ -51,6 +51,7 @@ spec fn Planner.knows_blocker(self, count: Int) -> Bool {
     @last_decided is some(source)
       and 0 <= source < @gestures.size
       and @gestures[source].decided_at() == @now
+      and every earlier in 0..source { @gestures[earlier].decided_at() < @now }
   }
 }
 
@@ -59,7 +60,8 @@ spec fn fits(step: Step, gestures: [Gesture], inputs: [Input], count: Int) -> Bo
   step.input < count
     and rules.is_truthful(step, inputs, gestures)
     and rules.may_stop(step, gestures, inputs)
-    and rules.handled_at(step) == rules.leaves_buffer_at(gestures, inputs, step.input)
+    and rules.handled_at(step) == rules.leaves_buffer_at(gestures, inputs, step.turn)
+    and (rules.offset(step.cause) == 0 or gestures[step.source].action is :macro(_, _))
 }
 
 // Each held press keeps the step that it began with. If its run is still to be listed, no step is
@@ -87,7 +89,9 @@ spec fn defers(held: [Held], position: Int) -> Bool {
 spec fn Planner.lists_runs(self, before: [Step], held: [Held], profile: Profile) -> Bool {
   has_each_input_in_order(@steps)
     and (every step in @steps {
-      before.has(step) or any each in held { step.continues(each.start) }
+      before.has(step) or any each in held {
+        rules.is_while_held(each.action) and step.continues(each.start)
+      }
     })
     and (every position: Int {
       defers(held, position) or rules.steps_of(@steps, position) == rules.steps_of(before, position)
@@ -131,6 +135,7 @@ spec fn Planner.has_taken(self, count: Int, joined: [Button]) -> Bool {
 // It's `start` again, but for its change and how far into a macro it is.
 spec fn Step.continues(self, start: Step) -> Bool {
   @input == start.input
+    and @turn == start.turn
     and @source == start.source
     and @delay == start.delay
     and @behind == start.behind
@@ -151,6 +156,13 @@ proof fn added_steps_stand_apart(before: [Step], after: [Step], position: Int) {
 proof fn inputs_leave_in_turn(steps: [Step], gestures: [Gesture], inputs: [Input]) {
   require is_in_order(inputs), every step in steps { fits(step, gestures, inputs, inputs.size) }
   claim rules.leave_in_turn(steps)
+}
+
+// A tap's steps share a time and a turn, and no other source has that turn.
+proof fn sorting_joins_taps(steps: [Step], gestures: [Gesture], inputs: [Input]) {
+  require steps.sorted(is_sooner), rules.are_runs_of_presses(gestures, inputs)
+  require every step in steps { fits(step, gestures, inputs, inputs.size) }
+  claim rules.taps_stand_together(steps, gestures)
 }
 
 // Listing a run that was put off changes nothing that was said of other presses, or of releases.

@@ -1,15 +1,16 @@
-// Shows that sorting the steps by time and input leaves each input's own steps in their order. A
-// list has only one stable sort, so it's enough to show that of an insertion sort.
+// Shows that sorting the steps by time, turn and input leaves each input's own steps in their
+// order. A list has only one stable sort, so it's enough to show that of an insertion sort.
 part of timeline
 
 spec fn is_sooner(first: Step, second: Step) -> Bool {
-  first.at < second.at or (first.at == second.at and first.input < second.input)
+  if first.at != second.at { return first.at < second.at }
+  if first.turn != second.turn { first.turn < second.turn } else { first.input < second.input }
 }
 
 spec fn has_each_input_in_order(steps: [Step]) -> Bool {
   every j, later in steps {
     every i in 0..j {
-      if steps[i].input == later.input { steps[i].at <= later.at }
+      if steps[i].input == later.input { steps[i].at <= later.at and steps[i].turn == later.turn }
     }
   }
 }
