@@ -663,3 +663,28 @@ test "a tap is a stroke of its own, even as a chord or from the buffer" with sce
     + "1420 down b, 1430 up d, 1440 down a, 1450 up b, 1460 up c, 1700 up s, 1800 up a"
   expect_result("--all", profile, inputs, CommandResult { stdout: expected })
 }
+
+test "--poll doesn't promise that a game sees two keys down together" with scenarios {
+  profile = """
+    buttons a b
+    key-time 17
+    layer base
+      a = shift
+      b = x
+    """
+  expected = """
+    time  event       delay  reason
+       0  down shift      0  a pressed in base
+     103  down x          0  b pressed in base
+     104  up shift        0  a released, ending its press in base
+     150  up x            0  b released, ending its press in base
+
+    4 key events, delayed by at most 0 ms.
+    No key remains pressed.
+    A game that polls every 17 ms misses no key event. Combinations of keys aren't checked.
+
+    """
+  expect_result("--poll 17", profile, "0 down a, 103 down b, 104 up a, 150 up b", CommandResult {
+    stdout: expected,
+  })
+}
