@@ -1,5 +1,6 @@
 import ./handheld { Sent }
 import ./parser
+import ./report
 import ./samples { Sample }
 
 fn misses(profile_text: Str, presses_text: Str, interval: Interval) -> List<Span> {
@@ -58,4 +59,39 @@ test "nothing is missed if every key's time is at least the interval" (
 ) {
   sample = Sample { ..samples.generate(seed), key_time: interval, own_key_times: [("x", 1000)] }
   expect misses(sample.profile_text(), sample.presses_text(), interval).is_empty()
+}
+
+// How many presses and releases a game notices, if it first reads the keyboard at `first_poll`.
+fn noticed_by_game(events: [Sent], first_poll: Int, interval: Int) -> Int {
+  var down = Set<Text>(), next = 0, now = first_poll, noticed = 0
+  while next < events.size {
+    before = copy down
+    while events.get(next) is some(event) and event.at <= now {
+      if event.is_down { down.add(event.key) } else { down.swap_remove(event.key) }
+      next += 1
+    }
+
+    noticed += down.difference(before).size + before.difference(down).size
+    now += interval
+  }
+
+  noticed
+}
+
+test "an empty list promises just that a game notices each key event, whenever it polls" (
+  seed: u64,
+) {
+  sample = Sample { ..samples.generate_paced(seed), key_time: 8 }
+  sent = handheld.play(sample).sent
+  for interval in [1, 3, 8, 9] {
+    listed = misses(sample.profile_text(), sample.presses_text(), interval)
+    if not listed.is_empty() { continue }
+
+    for first_poll in 0..interval {
+      expect noticed_by_game(sent, first_poll, interval) == sent.size
+    }
+
+    expect report.render_check(Check { interval, misses: listed })
+      == "A game that polls every {interval} ms misses no key event. Combinations of keys aren't checked.\n"
+  }
 }
