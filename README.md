@@ -72,7 +72,7 @@ time  event       delay  reason
 
 8 key events, delayed by at most 80 ms.
 No key remains pressed.
-A game that polls every 17 ms misses nothing.
+A game that polls every 17 ms misses no key event. Combinations of keys aren't checked.
 ```
 
 The game gets the same key events in the same order. Each is held back until the one before it has been sent, and its own key's time has passed since that key last moved. Taps, holds, chords and layers are decided as they would be without it, and macros keep their own clocks. If a key is pressed faster than its time allows, the delay builds up for every key, until there's a pause.
@@ -162,7 +162,7 @@ The proofs cover every profile and recording. They begin after the files are rea
 - Key events are sent in their order, and no press of a key, or gap between its presses, is shorter than its key time.
 - Only key events are held back, and none is if every key's time is 0.
 - An event is held back just until its own key's time has run out and the key event before it has been sent. The wait is added to its delay. It records which of the two it waited for, and never blames a key time of 0.
-- `--poll N` finds every press and gap that's shorter than N, and no other, in the order that they begin. It finds none if every key's time is at least N. It looks at one key at a time, so even when it says "misses nothing", a game could miss two keys being down together.
+- `--poll N` finds every press and gap that's shorter than N, and no other, in the order that they begin. It finds none if every key's time is at least N. It looks at one key at a time, so even when it lists nothing, a game could miss two keys being down together.
 
 The claims are on `run` in [src/replay.stet](src/replay.stet), `decide_ignores_future` in [src/gestures.stet](src/gestures.stet) and `check` in [src/polling.stet](src/polling.stet). [src/rules.stet](src/rules.stet) defines their terms.
 

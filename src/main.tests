@@ -287,7 +287,7 @@ test "--poll lists nothing if the key time is as long" with scenarios {
     7 key events, delayed by at most 17 ms.
     Buttons still down: b
     Keys still pressed: e
-    A game that polls every 17 ms misses nothing.
+    A game that polls every 17 ms misses no key event. Combinations of keys aren't checked.
 
     """
   expect_result(

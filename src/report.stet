@@ -124,7 +124,9 @@ fn summary(played: Replay, presses: Recording) -> Text {
 
 pub fn render_check(check: Check) -> Text {
   game = "A game that polls every {check.interval} ms"
-  if check.misses.is_empty() { return "{game} misses nothing.\n" }
+  if check.misses.is_empty() {
+    return "{game} misses no key event. Combinations of keys aren't checked.\n"
+  }
 
   var text = "{game} could miss:\n"
   for span in check.misses {

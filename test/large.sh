@@ -48,7 +48,7 @@ tail -n 3 out > ending
 diff - ending <<'END'
 500,000 key events, delayed by at most 499499001 ms.
 No key remains pressed.
-A game that polls every 1000 ms misses nothing.
+A game that polls every 1000 ms misses no key event. Combinations of keys aren't checked.
 END
 
 # Without the key time, every one of those presses and gaps is too short.
