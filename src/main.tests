@@ -688,3 +688,15 @@ test "--poll doesn't promise that a game sees two keys down together" with scena
     stdout: expected,
   })
 }
+
+test "a chord is a mistake if the chord time is 0" with scenarios {
+  profile = """
+    buttons a b
+    chord-time 0
+    layer base
+      a = space
+      a+b = x
+    """
+  stderr = "layers: p.profile:5: a chord can't be pressed when 'chord-time' is 0\n"
+  expect_result("", profile, "0 down a, 0 down b", CommandResult { exit_code: 1, stderr })
+}
