@@ -1,4 +1,5 @@
 import ./handheld { Sent }
+import ./lines { Millis, Mistake }
 import ./parser
 import ./samples { Sample }
 import ./timeline { Change }
@@ -164,6 +165,28 @@ const chorded = """
 test "a chord's buttons go down in any order, within the chord time" {
   expect received(chorded, each("0 down a, 39 down b", "0 down b, 39 down a")) == "40 down tab"
   expect received(chorded, "0 down a, 40 down b") == "40 down 1, 40 down 2"
+}
+
+test "a chord can be pressed, or else its profile is refused at the first chord" (
+  any_time: Millis,
+  is_in_base: Bool,
+) {
+  time = each(0, 1, any_time)
+  buttons = ["a", "b", "c", "r"].first_items(each(2..=4)).map(name => "{name}")
+  meaning = each("x", "tap y hold x")
+  layer = if is_in_base { "" } else { "layer nav" }
+  profile =
+    "chord-time {time}\nlayer base\nl = layer nav\n{layer}\n{buttons.join("+")} = {meaning}\n"
+      + "b+r = z\n{if is_in_base { "layer nav" } else { "" }}"
+  inputs = "0 down l, " + buttons.map(button => "0 down {button}").join(", ")
+  events = received(profile, inputs) catch mistake {
+    expect time == 0
+    expect mistake
+      == Mistake { line: 6, message: "a chord can't be pressed when 'chord-time' is 0" }
+    return
+  }
+
+  expect events.ends_with(" down x")
 }
 
 test "a chord fires at once if no longer one is possible" {
