@@ -36,6 +36,7 @@
 - A time limit is exclusive: a release exactly at the hold time is a hold, and a press exactly at the chord time is too late.
 - Within one millisecond, running macros go first, oldest first, and then inputs in the order of their lines, but for a tap's release.
 - A layer that binds a button by itself, even to `none`, hides the lower layers' chords that use that button.
+- With `chord-time 0`, the mistake is reported at the first chord's line, even if no button opens its layer.
 - A button that's already down when a chord's first press is handled can't join that chord, and no press waits for it.
 - The release of an outside button doesn't break a chord. It takes effect after the chord does.
 - After a chord's first release, its other buttons do nothing until they're pressed again.

@@ -88,7 +88,7 @@ Each line is `TIME down BUTTON` or `TIME up BUTTON`. Times never decrease, and e
 | `buttons a b l r` | The handheld's buttons. |
 | `keys mouse1` | Outputs to add to [the standard keys](src/key_names.stet). |
 | `hold-time 200` | How long a press takes to become a hold. This is the default. |
-| `chord-time 50` | How long a chord's first press waits for the rest. This is the default. |
+| `chord-time 50` | How long a chord's first press waits for the rest. This is the default. If it's 0, any chord is a mistake. |
 | `key-time 17` | The least time that each key stays down, and stays up between presses, from 0 to 1000. The default is 0. |
 | `key-time 40 esc tab` | Gives these keys their own time, higher or lower, whichever line comes first. |
 

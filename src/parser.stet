@@ -144,6 +144,10 @@ fn Parser.begin_layer(edit self, edit line: Line) {
 fn Parser.read_binding(edit self, edit line: Line, layer_name: Text) {
   buttons = read_combination(edit line, "button", @buttons)
   if not line.accept("=") { fail line.expected("'='") }
+  if buttons.size > 1 and @chord_time == 0 {
+    fail line.mistake("a chord can't be pressed when 'chord-time' is 0")
+  }
+
   binding = @read_meaning(edit line, layer_name)
 
   edit layer = @layers.get(layer_name) else panic("a section's layer is added when it begins")

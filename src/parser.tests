@@ -127,6 +127,10 @@ test "a chord is a set of different buttons" {
   expect complaint(in_layer("a+a = x")) == "3: 'a' is named twice"
 }
 
+test "a chord time of 0 is fine without chords, though a button may hold several keys" {
+  expect complaint("chord-time 0\n" + in_layer("a = ctrl+c")) == "accepted"
+}
+
 test "a macro has to exist, and can only let go of what it holds" {
   expect complaint(in_layer("a = macro m")) == "3: there's no macro 'm'"
   expect complaint(in_layer("macro m\nmacro m")) == "4: there's already a macro 'm'"

@@ -40,10 +40,12 @@ const macro_count = 2
 
 pub fn generate(seed: u64) -> Sample {
   var rng = random.new(seed)
+  chord_time = rng.below(8)
   Sample {
-    chord_time: rng.below(8),
+    chord_time,
     hold_time: rng.below(12),
-    rules: random_rules(edit rng),
+    // A profile with no chord time can't have chords.
+    rules: random_rules(edit rng).filter(rule => chord_time > 0 or rule.buttons.size == 1),
     macros: List.filled_by(macro_count, _ => random_macro(edit rng)),
     events: random_events(edit rng),
   }
