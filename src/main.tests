@@ -700,3 +700,23 @@ test "a chord is a mistake if the chord time is 0" with scenarios {
   stderr = "layers: p.profile:5: a chord can't be pressed when 'chord-time' is 0\n"
   expect_result("", profile, "0 down a, 0 down b", CommandResult { exit_code: 1, stderr })
 }
+
+test "a byte order mark is ignored on a later line, in a profile or in presses" with scenarios {
+  profile = """
+    key-time 17
+    \u{feff}buttons a
+    chord-time 0
+    layer base
+      a = space
+    """
+  expected = """
+    time  event       delay  reason
+       0  down space      0  a pressed in base
+      17  up space       12  a released, ending its press in base; held back 12 ms to keep space down
+
+    2 key events, delayed by at most 12 ms.
+    No key remains pressed.
+
+    """
+  expect_result("", profile, "0 down a, \u{feff}5 up a", CommandResult { stdout: expected })
+}
