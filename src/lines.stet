@@ -14,9 +14,9 @@ pub type Line { pub readonly number: Int, words: List<Text>, position: Size = 0 
 // Calls `handle` for each line that has any words. It has to read all of them.
 pub fn each_line(input: [u8], handle: fn(edit Line) fails Mistake) {
   var number = 0
-  for bytes in with_lf_endings(input.strip_prefix("\u{feff}") else input).split('\n') {
+  for bytes in with_lf_endings(input).split('\n') {
     number += 1
-    (code, _) = bytes.cut('#')
+    (code, _) = without_byte_order_marks(bytes).cut('#')
     text = code.utf8() else fail Mistake { line: number, message: "this line isn't UTF-8" }
     spaced = text.replace("=", " = ").replace("+", " + ")
     var line = Line { number, words: spaced.words().map(word => "{word}") }
@@ -28,6 +28,13 @@ pub fn each_line(input: [u8], handle: fn(edit Line) fails Mistake) {
 }
 
 fn with_lf_endings(input: [u8]) -> List<u8> { input.replace("\r\n", "\n").replace("\r", "\n") }
+
+// Files that have been joined can have one at the start of any line, or more after an empty file.
+fn without_byte_order_marks(line: [u8]) -> [u8] {
+  var rest = line
+  while rest.strip_prefix("\u{feff}") is some(after) { rest = after }
+  rest
+}
 
 pub fn Line.is_finished(self) -> Bool { @position >= @words.size }
 

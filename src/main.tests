@@ -718,5 +718,5 @@ test "a byte order mark is ignored on a later line, in a profile or in presses" 
     No key remains pressed.
 
     """
-  expect_result("", profile, "0 down a, \u{feff}5 up a", CommandResult { stdout: expected })
+  expect_result("", profile, "0 down a\n\u{feff}5 up a", CommandResult { stdout: expected })
 }

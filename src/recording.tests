@@ -38,6 +38,7 @@ test "a malformed line is refused" {
   expect complaint("0 down a b") == "1: expected the end of the line, but found 'b'"
   expect complaint("0 down é")
     == "1: expected a button, but 'é' isn't made of a-z, A-Z, 0-9, _ and -"
+  expect complaint("0 \u{feff}down a") == "1: expected 'down' or 'up', but found '\u{feff}down'"
   expect complaint([0xff]) == "1: this line isn't UTF-8"
 }
 
