@@ -720,3 +720,25 @@ test "a byte order mark is ignored on a later line, in a profile or in presses" 
     """
   expect_result("", profile, "0 down a\n\u{feff}5 up a", CommandResult { stdout: expected })
 }
+
+test "a reserved word isn't called an unknown key" with scenarios {
+  profile = """
+    buttons a
+    layer base
+      a = hold shift
+    """
+  stderr = "layers: p.profile:3: 'hold' is reserved, and can't be a key\n"
+  expect_result("", profile, "0 down a", CommandResult { exit_code: 1, stderr })
+}
+
+test "a key that's declared below its time has to be declared above" with scenarios {
+  profile = """
+    buttons a
+    key-time 5 mouse1
+    keys mouse1
+    layer base
+      a = mouse1
+    """
+  stderr = "layers: p.profile:2: unknown key 'mouse1' (declare it with 'keys' above this line)\n"
+  expect_result("", profile, "0 down a", CommandResult { exit_code: 1, stderr })
+}
