@@ -35,6 +35,31 @@ test "a word of the language can't be a key" {
   expect complaint("keys {word}") == "1: '{word}' is reserved, and can't be a key"
 }
 
+test "wherever a key is read, a word is either reserved, or accepted once it's declared as advised" {
+  word =
+    each("none", "layer", "macro", "tap", "hold", "while", "after", "or", "for", "press", "keys")
+  (setting, body) = each(
+    ("key-time 5 {word}", ""),
+    ("key-time 5 x {word}", ""),
+    ("", "a = x+{word}"),
+    ("", "a+b = tap x+{word} hold y"),
+    ("", "a = tap x hold y+{word}"),
+    ("", "macro m\npress {word}\nrelease {word}"),
+    ("", "macro m\ntap {word} for 5"),
+  )
+  (_, some(message)) = complaint("{setting}\n" + in_layer(body)).cut(' ') else panic("it's refused")
+
+  // The declaration goes as late as the advice allows.
+  if message == "unknown key '{word}' (declare it with 'keys')" {
+    expect complaint("{setting}\nkeys {word}\n" + in_layer(body)) == "accepted"
+  } else if message == "unknown key '{word}' (declare it with 'keys' above this line)" {
+    expect complaint("keys {word}\n{setting}\n" + in_layer(body)) == "accepted"
+  } else {
+    expect message == "'{word}' is reserved, and can't be a key"
+    expect complaint("keys {word}") == "1: {message}"
+  }
+}
+
 test "names are case-sensitive, and may have digits, _ and -" {
   expect complaint("buttons a A left_2 d-pad\nlayer base\nleft_2+d-pad = x") == "accepted"
   expect complaint(in_layer("a = Enter")) == "3: unknown key 'Enter' (declare it with 'keys')"
