@@ -46,6 +46,6 @@
 - With `--all`, every press or chord has a row when it takes effect, even if it starts a macro that waits first. A release that has no key or layer to let go of, and no moves to skip, has none.
 - Time goes on after the last input, so undecided presses are settled, macros finish and events that were held back are sent. Buttons and keys that are still down are listed, and aren't an error.
 - A line ends with LF, CR LF or a lone CR. Byte order marks are ignored at the very start of any line, in profiles and in presses.
-- Names are case-sensitive, and made of ASCII letters, digits, `_` and `-`. No key can be called `none`, `layer`, `macro`, `tap` or `hold`.
+- Names are case-sensitive, and made of ASCII letters, digits, `_` and `-`. No key can be called `none`, `layer`, `macro`, `tap` or `hold`, and wherever one of those is read as a key, the mistake says that it's reserved.
 - A key time is a whole number of milliseconds from 0 to 1000, and `--poll` takes one from 1 to 1000. Each other time in a file, and each macro's length, can be up to 10^15, so that sums can't overflow.
 - Only the first mistake in a file is reported, and then no events are printed. A missing layer or macro only counts once every line has been understood, since a broken line may have been meant to define it.

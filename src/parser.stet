@@ -21,6 +21,9 @@ type Section = settings | layer(name: Text) | macro(name: Text)
 data Mention { kind: Kind, name: Text, line: Int }
 type Kind = layer | macro
 
+// What has to be known before it's used.
+type Declared = button | key
+
 type Parser {
   section: Section = :settings,
   buttons: Set<Button> = Set(),
@@ -85,9 +88,9 @@ fn Parser.defines(self, mention: Mention) -> Bool {
 
 fn Parser.read_setting(edit self, edit line: Line) {
   if line.accept("buttons") {
-    declare(edit line, "a button", edit @buttons, reserved: [])
+    declare(edit line, :button, edit @buttons)
   } else if line.accept("keys") {
-    declare(edit line, "a key", edit @keys, reserved: reserved_words)
+    declare(edit line, :key, edit @keys)
   } else if line.accept("hold-time") {
     read_time(edit line, edit @hold_time)
   } else if line.accept("chord-time") {
@@ -115,21 +118,17 @@ fn Parser.read_key_time(edit self, edit line: Line) {
   }
 
   while not line.is_finished() {
-    key = read_known_name(edit line, "key", @keys)
+    key = read_known_name(edit line, :key, @keys, advice: " above this line")
     if @own_key_times.has(key) { fail line.mistake("the time of '{key}' is already set") }
     @own_key_times[key] = time
   }
 }
 
 // Adds the names on the rest of the line, which has to have at least one.
-fn declare(edit line: Line, what: Str, edit names: Set<Text>, reserved: [Text]) {
+fn declare(edit line: Line, kind: Declared, edit names: Set<Text>) {
   loop {
-    name = line.name(what)
-    if reserved.has(name) {
-      fail line.mistake("'{name}' is reserved, and can't be {what}")
-    }
-
-    if not names.add(name) { fail line.mistake("'{name}' is already {what}") }
+    name = read_name(edit line, kind)
+    if not names.add(name) { fail line.mistake("'{name}' is already a {kind.name}") }
     if line.is_finished() { return }
   }
 }
@@ -142,7 +141,7 @@ fn Parser.begin_layer(edit self, edit line: Line) {
 }
 
 fn Parser.read_binding(edit self, edit line: Line, layer_name: Text) {
-  buttons = read_combination(edit line, "button", @buttons)
+  buttons = read_combination(edit line, :button, @buttons)
   if not line.accept("=") { fail line.expected("'='") }
   if buttons.size > 1 and @chord_time == 0 {
     fail line.mistake("a chord can't be pressed when 'chord-time' is 0")
@@ -203,7 +202,7 @@ fn Parser.read_action(edit self, edit line: Line) -> Action {
     return :macro(name, read_extent(edit line))
   }
 
-  :keys(read_combination(edit line, "key", @keys))
+  :keys(read_combination(edit line, :key, @keys))
 }
 
 fn read_extent(edit line: Line) -> Extent {
@@ -221,11 +220,11 @@ fn Parser.begin_macro(edit self, edit line: Line) {
 
 fn read_macro_line(edit line: Line, edit draft: Draft, known_keys: Set<Key>) {
   if line.accept("press") {
-    for key in read_combination(edit line, "key", known_keys) { draft.press(key, line) }
+    for key in read_combination(edit line, :key, known_keys) { draft.press(key, line) }
   } else if line.accept("release") {
-    for key in reverse read_combination(edit line, "key", known_keys) { draft.release(key, line) }
+    for key in reverse read_combination(edit line, :key, known_keys) { draft.release(key, line) }
   } else if line.accept("tap") {
-    keys = read_combination(edit line, "key", known_keys)
+    keys = read_combination(edit line, :key, known_keys)
     time = if line.accept("for") { line.millis() } else { 0 }
     for key in keys { draft.press(key, line) }
     draft.wait(time, line)
@@ -239,7 +238,7 @@ fn read_macro_line(edit line: Line, edit draft: Draft, known_keys: Set<Key>) {
 }
 
 // Reads one or more different names that are joined by "+".
-fn read_combination(edit line: Line, kind: Str, known: Set<Text>) -> List<Text> {
+fn read_combination(edit line: Line, kind: Declared, known: Set<Text>) -> List<Text> {
   var names = Set<Text>()
   loop {
     name = read_known_name(edit line, kind, known)
@@ -248,10 +247,20 @@ fn read_combination(edit line: Line, kind: Str, known: Set<Text>) -> List<Text> 
   }
 }
 
-fn read_known_name(edit line: Line, kind: Str, known: Set<Text>) -> Text {
-  name = line.name("a {kind}")
+// `advice` adds to what a mistake says about declaring the name.
+fn read_known_name(edit line: Line, kind: Declared, known: Set<Text>, advice: Str = "") -> Text {
+  name = read_name(edit line, kind)
   if not known.has(name) {
-    fail line.mistake("unknown {kind} '{name}' (declare it with '{kind}s')")
+    fail line.mistake("unknown {kind.name} '{name}' (declare it with '{kind.name}s'{advice})")
+  }
+
+  name
+}
+
+fn read_name(edit line: Line, kind: Declared) -> Text {
+  name = line.name("a {kind.name}")
+  if kind is :key and reserved_words.has(name) {
+    fail line.mistake("'{name}' is reserved, and can't be a key")
   }
 
   name

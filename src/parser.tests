@@ -33,6 +33,10 @@ test "a profile declares its buttons, and any keys that a keyboard lacks" {
 test "a word of the language can't be a key" {
   word = each("none", "layer", "macro", "tap", "hold")
   expect complaint("keys {word}") == "1: '{word}' is reserved, and can't be a key"
+  expect complaint(in_layer("macro m\nrelease {word}"))
+    == "4: '{word}' is reserved, and can't be a key"
+  expect complaint(in_layer("{word} = x"))
+    == "3: unknown button '{word}' (declare it with 'buttons')"
 }
 
 test "wherever a key is read, a word is either reserved, or accepted once it's declared as advised" {
@@ -143,7 +147,7 @@ test "a key's time is given once, after the key is declared" {
   expect complaint("key-time 40 esc esc") == "1: the time of 'esc' is already set"
   expect time_of("mouse1", "keys mouse1\nkey-time 5 mouse1") == 5
   expect complaint("key-time 5 mouse1\nkeys mouse1")
-    == "1: unknown key 'mouse1' (declare it with 'keys')"
+    == "1: unknown key 'mouse1' (declare it with 'keys' above this line)"
 }
 
 test "a chord is a set of different buttons" {
