@@ -1,7 +1,7 @@
 # Notes
 
 ## Open questions about the spec
-- **What becomes of the keys that a run holds when it's stopped?** The ticket says that the rest of the macro is skipped, which would leave them down for good, against rules 1 and 2. So here the run lets go of them at once, last pressed first. Those rows come after `(macro burst stops)`, and have the release's delay and reason. They could say `end of macro burst` instead, or a `tap f for 20` that has begun could be left to finish.
+- **Should a hold time of 0 be a mistake too?** With `hold-time 0` or `after 0`, even `0 down a, 0 up a` is a hold, so the tap can never happen, much as a chord can't with `chord-time 0`. Here it's accepted, since the button still works as its hold.
 
 ## What must always hold
 1. Once all buttons are up, the macros have ended and any events that were held back have been sent, nothing remains pressed.
@@ -27,6 +27,7 @@
 - A chord's hold time counts from its first press. So if the hold time is shorter than the chord time, a slowly completed chord is a hold however soon it's released.
 - A plain press that's over before it leaves the buffer, or before its wait for a chord ends, can last 0 ms. It lasts longer if its release has to wait behind another undecided press.
 - The delay of a tap's release counts from the real release. Its rows say "buffered until" just when the tap's own press does, and name the same press.
+- Rule 11 is about a tap of keys. A tap that starts a macro lets it run to its end, and other events can come inside a macro's `tap … for`.
 - A tapped button counts as down until its real release, so it can't join a chord that began before then.
 - A new press of a key that's only being kept down for its key time is a separate stroke.
 - If an event's own key's time and the key event before it hold it back equally, its reason names its own key. But a key whose time is 0 is never the reason, so then it names the key event before it.
@@ -40,7 +41,6 @@
 - A button that's already down when a chord's first press is handled can't join that chord, and no press waits for it.
 - The release of an outside button doesn't break a chord. It takes effect after the chord does.
 - After a chord's first release, its other buttons do nothing until they're pressed again.
-- A layer that two buttons hold stays open until both are up.
 - If several other sources hold a key, its reason names any one of them.
 - A buffered input's reason names the press whose decision let it go. If several were decided in that millisecond, it names the first.
 - With `--all`, every press or chord has a row when it takes effect, even if it starts a macro that waits first. A release that has no key or layer to let go of, and no moves to skip, has none.

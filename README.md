@@ -111,7 +111,7 @@ Each line is `TIME down BUTTON` or `TIME up BUTTON`. Times never decrease, and e
 | `tap ctrl+c`, `tap w for 40` | Presses keys and releases them, at once or after that long. |
 | `wait 30` | Pauses. |
 
-**Layers.** The first layer is always open. Others stack on it in the order that they're opened, and a button takes its meaning from the highest one that binds it.
+**Layers.** The first layer is always open. Others stack on it in the order that they're opened, and a button takes its meaning from the highest one that binds it. A layer that two buttons hold stays open until both are up. A second button for an open layer puts it on top until that button is up, and `--all` lists it at both places, as in `(layers: base nav items nav)`.
 
 **Chords.** The buttons may go down in any order, and the longest completed chord wins. The wait ends as soon as no longer one is possible: when one of its buttons comes up, an outside button goes down, or the time runs out. The first release ends the chord.
 
@@ -119,7 +119,7 @@ Each line is `TIME down BUTTON` or `TIME up BUTTON`. Times never decrease, and e
 
 **Macros.** Each press starts a new run, which goes on to its end whatever the buttons do, and then lets go of anything that it still holds. Runs may overlap, and the buffer doesn't hold them up.
 
-With `while held`, the run stops when its own press's release takes effect, which for a chord is the first release. The moves that are due in that millisecond are made, the rest are skipped, and the run lets go of any keys that it holds. Other runs go on, and holding the button for longer doesn't repeat the macro. [examples/burst.profile](examples/burst.profile) has `x = macro burst while held`:
+With `while held`, the run stops when its own press's release takes effect, which for a chord is the first release. The moves that are due in that millisecond are made, and the rest are skipped. The run lets go of any keys that it holds at once, last pressed first, with the release's delay and reason. Other runs go on, and holding the button for longer doesn't repeat the macro. [examples/burst.profile](examples/burst.profile) has `x = macro burst while held`:
 
 ```
 $ printf '0 down x\n110 up x\n' | out/layers --all examples/burst.profile

@@ -82,6 +82,17 @@ test "a layer's release shows the layers that stay open, in their order" {
   ]
 }
 
+test "a second button for an open layer puts it on top until that button is up" {
+  stacked = "layer base\nl = layer p\nb = layer q\nr = layer p\nlayer p\na = x\nlayer q\na = y"
+  expect rows(stacked, "0 down l, 1 down b, 2 down r, 3 down a, 4 up a, 5 up r, 6 down a")[2..] == [
+    "2 (layers: base p q p) 0 r pressed in base",
+    "3 down x 0 a pressed in p",
+    "4 up x 0 a released, ending its press in p",
+    "5 (layers: base p q) 0 r released, ending its press in base",
+    "6 down y 0 a pressed in q",
+  ]
+}
+
 // The spec doesn't say which of a key's other holders a row names.
 fn Row.wordings(self) -> List<Text> {
   text = "{@at} {@event} {@delay} {@reason}"
