@@ -28,6 +28,15 @@ awk 'BEGIN {
 }' > presses
 expect_ending '500,002 key events, delayed by at most 300000 ms.'
 
+# A quarter of a million taps of one key, rolled together in pairs, each last 0 ms.
+printf 'buttons a b\nlayer base\na = tap x hold y\nb = tap x hold z\n' > rolled
+awk 'BEGIN {
+  for (at = 0; at < 500000; at += 4) {
+    print at " down a"; print at + 1 " down b"; print at + 2 " up a"; print at + 3 " up b"
+  }
+}' > presses
+[ "$("$PROGRAM" --poll 1 rolled presses | grep -c '^  x down for 0 ms at ')" = 250000 ]
+
 # A quarter of a million runs of one macro all hold the same key.
 awk 'BEGIN { for (at = 0; at < 250000; at++) { print at " down b"; print at " up b" } }' > presses
 expect_ending '2 key events, delayed by at most 0 ms.'
