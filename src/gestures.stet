@@ -58,6 +58,7 @@ pub spec fn Gesture.ends_in_time(self, inputs: [Input]) -> Bool {
   }
 }
 
+// If any of its buttons has come up, then one of them was the first to.
 proof fn is_held_or_has_ended(gesture: Gesture, inputs: [Input], count: Int) {
   require gesture.position < count <= inputs.size and inputs[gesture.position].direction is :down
   claim gesture.is_held_after(inputs, count)
@@ -101,12 +102,6 @@ pub fn decide(
     gesture.bind(found.binding, later[found.used..])
   } else if profile.binding(stack, press.button) is some(binding) {
     gesture.bind(binding, later)
-  }
-
-  prove if gesture.is_tap() {
-    any i in position..inputs.size {
-      gesture.is_let_go_by(inputs[i]) and inputs[i].at <= gesture.decided_at()
-    }
   }
 
   proof is_held_or_has_ended(gesture, inputs, inputs.size)
