@@ -144,7 +144,7 @@ The proofs cover every profile and recording. They begin after the files are rea
 - A key is down just while some button, chord or macro holds it. The game sees it go down and up by turns.
 - A press does what it means and nothing else: it presses its keys in order, opens its layer, or starts its macro. Every press or chord is recorded, even if no key moves.
 - A release undoes its own press and no other, even if the layers have changed. It lets go of the same keys in reverse, or closes the same layer. For a chord, only the first release counts.
-- A tap's keys go down and come straight up, with no other event between. Before any holding back for key times, that takes 0 ms.
+- A tap's keys go down and come straight up, with no other key event between. Before any holding back for key times, that takes 0 ms.
 - Above the first layer, the open layers are those whose presses haven't ended, in the order that they were opened. These are the layers used for the next press, and reported when the layers change.
 
 **Macros**
