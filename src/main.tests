@@ -742,3 +742,230 @@ test "a key that's declared below its time has to be declared above" with scenar
   stderr = "layers: p.profile:2: unknown key 'mouse1' (declare it with 'keys' above this line)\n"
   expect_result("", profile, "0 down a", CommandResult { exit_code: 1, stderr })
 }
+
+test "layers stack, and each release undoes its own press under them" with scenarios {
+  profile = """
+    buttons a b c l m r
+    layer base
+      a = enter
+      b = esc
+      l = layer nav
+      m = layer items
+      r = layer nav
+    layer nav
+      a = home
+      b = none
+    layer items
+      a = 1
+    """
+  expected = """
+    time  event                         delay  reason
+       0  (layers: base nav)                0  l pressed in base
+      10  (layers: base nav items)          0  m pressed in base
+      20  down 1                            0  a pressed in items
+      30  (layers: base nav items nav)      0  r pressed in base
+      40  up 1                              0  a released, ending its press in items
+      50  down home                         0  a pressed in nav
+      60  (layers: base nav items)          0  r released, ending its press in base
+      70  (nothing)                         0  b pressed in nav
+      80  (layers: base items)              0  l released, ending its press in base
+     100  down esc                          0  b pressed in base
+     110  (layers: base)                    0  m released, ending its press in base
+     120  up home                           0  a released, ending its press in nav
+     130  up esc                            0  b released, ending its press in base
+     140  (nothing)                         0  c pressed, but no open layer binds it
+
+    6 key events, delayed by at most 0 ms.
+    No key remains pressed.
+
+    """
+  inputs = "0 down l, 10 down m, 20 down a, 30 down r, 40 up a, 50 down a, 60 up r, 70 down b, "
+    + "80 up l, 90 up b, 100 down b, 110 up m, 120 up a, 130 up b, 140 down c, 150 up c"
+  expect_result("--all", profile, inputs, CommandResult { stdout: expected })
+}
+
+test "the longest chord wins, unless it's too late or a layer hides it" with scenarios {
+  profile = """
+    buttons a b c l
+    chord-time 40
+    layer base
+      a = 1
+      b = 2
+      c = 3
+      a+b = tab
+      a+b+c = esc
+      l = layer nav
+    layer nav
+      b = home
+    """
+  expected = """
+    time  event      delay  reason
+       9  down esc       9  c+a+b pressed in base; waited 9 ms for a chord
+      50  up esc         0  a released, ending the press of c+a+b in base
+     140  down tab      40  b+a pressed in base; waited 40 ms for a chord
+     200  up tab         0  a released, ending the press of b+a in base
+     340  down 1        40  a pressed in base; waited 40 ms for a chord
+     340  down 2         0  b pressed in base
+     400  up 1           0  a released, ending its press in base
+     410  up 2           0  b released, ending its press in base
+     510  down 1         0  a pressed in base
+     515  down home      0  b pressed in nav
+     550  up 1           0  a released, ending its press in base
+     560  up home        0  b released, ending its press in nav
+
+    12 key events, delayed by at most 40 ms.
+    No key remains pressed.
+
+    """
+  inputs = "0 down c, 5 down a, 9 down b, 50 up a, 60 up b, 70 up c, 100 down b, 139 down a, "
+    + "200 up a, 210 up b, 300 down a, 340 down b, 400 up a, 410 up b, 500 down l, "
+    + "510 down a, 515 down b, 550 up a, 560 up b, 570 up l"
+  expect_result("", profile, inputs, CommandResult { stdout: expected })
+}
+
+test "another button, or a hold time of 0, makes a hold early" with scenarios {
+  profile = """
+    buttons a l r z
+    hold-time 150
+    layer base
+      a = x
+      l = tap tab hold layer nav or tap
+      r = tap space hold shift or press
+      z = tap e hold alt after 0
+    layer nav
+      a = home
+    """
+  expected = """
+    time  event       delay  reason
+      30  down home      20  a pressed in nav; buffered until l was decided
+      30  up home         0  a released, ending its press in nav
+     120  down shift     20  r held in base, as a was pressed meanwhile
+     120  down x          0  a pressed in base
+     130  up shift        0  r released, ending its hold in base
+     140  up x            0  a released, ending its press in base
+     349  down space    149  r tapped for 149 ms in base
+     349  up space        0  r released, ending its tap in base
+     550  down shift    150  r held for 150 ms in base
+     550  up shift        0  r released, ending its hold in base
+     600  down alt        0  z held for 0 ms in base
+     600  up alt          0  z released, ending its hold in base
+
+    12 key events, delayed by at most 150 ms.
+    No key remains pressed.
+
+    """
+  inputs = "0 down l, 10 down a, 30 up a, 60 up l, 100 down r, 120 down a, 130 up r, 140 up a, "
+    + "200 down r, 349 up r, 400 down r, 550 up r, 600 down z, 600 up z"
+  expect_result("", profile, inputs, CommandResult { stdout: expected })
+}
+
+test "overlapping runs of a macro share its keys" with scenarios {
+  profile = """
+    buttons y
+    layer base
+      y = macro sprint
+    macro sprint
+      wait 10
+      press shift+w
+      wait 100
+    """
+  expected = """
+    time  event               delay  reason
+       0  (nothing)               0  y pressed in base, starting macro sprint
+      10  down shift              0  10 ms into macro sprint (y at 0)
+      10  down w                  0  10 ms into macro sprint (y at 0)
+      50  (nothing)               0  y pressed in base, starting macro sprint
+      60  (shift stays down)      0  10 ms into macro sprint (y at 50); macro sprint (y at 0) holds it too
+      60  (w stays down)          0  10 ms into macro sprint (y at 50); macro sprint (y at 0) holds it too
+     110  (w stays down)          0  end of macro sprint (y at 0); macro sprint (y at 50) holds it too
+     110  (shift stays down)      0  end of macro sprint (y at 0); macro sprint (y at 50) holds it too
+     160  up w                    0  end of macro sprint (y at 50)
+     160  up shift                0  end of macro sprint (y at 50)
+
+    4 key events, delayed by at most 0 ms.
+    No key remains pressed.
+
+    """
+  inputs = "0 down y, 20 up y, 50 down y, 60 up y"
+  expect_result("--all", profile, inputs, CommandResult { stdout: expected })
+}
+
+test "a stopped run leaves another source's key down, and its own get their key time"
+    with scenarios {
+  profile = """
+    buttons x r
+    key-time 30 w
+    layer base
+      x = macro charge while held
+      r = shift
+    macro charge
+      press ctrl+shift+w
+      wait 500
+      tap f
+    """
+  expected = """
+    time  event                 delay  reason
+       0  down ctrl                 0  x pressed in base, starting macro charge
+       0  down shift                0  x pressed in base, starting macro charge
+       0  down w                    0  x pressed in base, starting macro charge
+       5  (shift stays down)        0  r pressed in base; macro charge (x at 0) holds it too
+      10  (macro charge stops)      0  x released, ending its press in base
+      10  (shift stays down)        0  x released, ending its press in base; r holds it too
+      30  up w                     20  x released, ending its press in base; held back 20 ms to keep w down
+      30  up ctrl                  20  x released, ending its press in base; held back 20 ms behind up w
+     100  up shift                  0  r released, ending its press in base
+
+    6 key events, delayed by at most 20 ms.
+    No key remains pressed.
+
+    """
+  inputs = "0 down x, 5 down r, 10 up x, 100 up r"
+  expect_result("--all", profile, inputs, CommandResult { stdout: expected })
+}
+
+test "a tap that starts a macro doesn't keep other events out of it" with scenarios {
+  profile = """
+    buttons a b
+    layer base
+      a = tap macro hello hold alt
+      b = w
+    macro hello
+      tap h for 20
+    """
+  expected = """
+    time  event   delay  reason
+      50  down h     50  a tapped for 50 ms in base, starting macro hello
+      50  down w     10  b pressed in base; buffered until a was decided
+      70  up h       50  20 ms into macro hello (a at 0)
+      90  up w        0  b released, ending its press in base
+
+    4 key events, delayed by at most 50 ms.
+    No key remains pressed.
+
+    """
+  inputs = "0 down a, 40 down b, 50 up a, 90 up b"
+  expect_result("", profile, inputs, CommandResult { stdout: expected })
+}
+
+test "a mistake in a file of presses counts its comments and blank lines" with scenarios {
+  bad_files: [(Str, [u8])] = [
+    ("p.profile", "buttons a\nlayer base\n  a = x\n"),
+    ("run.presses", "# A bad recording.\n50 down a\n\n40 up a\n"),
+  ]
+  stderr = "layers: run.presses:4: time goes backward, from 50 to 40\n"
+  scenarios.run(main, autostart: false, files: bad_files, () => {
+    expect run_command("p.profile run.presses") == CommandResult { exit_code: 1, stderr }
+  })
+}
+
+test "of two mistakes in a profile, only the first is printed" with scenarios {
+  profile = """
+    buttons a b
+    layer base
+      a = macro dash
+      b = layer nva
+    layer nav
+    """
+  stderr = "layers: p.profile:3: there's no macro 'dash'\n"
+  expect_result("", profile, "0 down a", CommandResult { exit_code: 1, stderr })
+}
