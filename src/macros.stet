@@ -25,6 +25,13 @@ pub type Macro { pub readonly moves: List<Move> }
   claim every key: Key { balance(@moves, key) == 0 }
   claim are_in_order(@moves)
 
+// How many of its moves a run has made once it has lasted for `time`.
+pub fn Macro.count_due(self, time: Int) -> Size {
+  claim result <= @moves.size and every i, move in @moves { (i < result) == (move.offset <= time) }
+
+  @moves.partition_point(move => move.offset <= time)
+}
+
 // The keys that a run holds once it has made these first moves, in the order that it took them.
 pub fn held_after(moves: [Move]) -> List<Key> {
   claim every key: Key { result.count(held => held == key) == balance(moves, key) }

@@ -15,6 +15,32 @@ spec fn has_each_input_in_order(steps: [Step]) -> Bool {
   }
 }
 
+// `woven` is `steps` in order, and each input's own steps have kept theirs.
+spec fn is_woven(woven: [Step], steps: [Step]) -> Bool {
+  woven.sorted(is_sooner)
+    and (every step in woven { steps.has(step) })
+    and (every key: Key { open_holds(woven, key) == open_holds(steps, key) })
+    and every position: Int {
+      rules.steps_of(woven, position) == rules.steps_of(steps, position)
+    }
+}
+
+proof fn sorting_weaves(sorted: [Step], steps: [Step]) {
+  require has_each_input_in_order(steps), is_permutation(sorted, steps)
+  require sorted.sorted(is_sooner), keeps_ties(sorted, steps, is_sooner)
+  claim is_woven(sorted, steps)
+
+  prove every key: Key { open_holds(sorted, key) == open_holds(steps, key) } by {
+    permutation_sum(sorted, steps, step => step.effect_on(key))
+  }
+
+  prove every position: Int {
+    rules.steps_of(sorted, position) == rules.steps_of(steps, position)
+  } by {
+    sort_keeps_each_input(sorted, steps, position)
+  }
+}
+
 proof fn sort_keeps_each_input(sorted: [Step], steps: [Step], position: Int) {
   require has_each_input_in_order(steps)
   require sorted.sorted(is_sooner), keeps_ties(sorted, steps, is_sooner)
