@@ -2,6 +2,7 @@
 //
 // Each press or release is timed by the buffer, and then its steps are listed. A macro's run is
 // listed all at once, as soon as it's known how far it gets, and a last sort weaves the runs in.
+// The code comes first, then what's claimed of it. Its proof begins in proofs/planner.stet.
 part proofs/planner, proofs/listing, proofs/press, proofs/release, proofs/stack
 part proofs/finish, proofs/weaving
 
@@ -41,7 +42,7 @@ pub data Timeline { gestures: List<Gesture>, steps: List<Step> }
 
 type Planner {
   inputs: [Input],
-  stack: Stack,
+  stack: Stack,  // The open layers.
   // The buffer has been handled up to this time. It's ahead of any input that had to wait.
   now: Int = 0,
   last_decided: Source? = none,  // The last press whose decision moved `now`.
@@ -119,6 +120,7 @@ fn Planner.finish_runs(edit self, profile: Profile) {
   claim is_complete(@steps, @gestures, @inputs, profile)
 
   for done, start in @held {
+    // The runs of the presses so far have been added, and nothing else has.
     invariant (old self).is_followed_by_runs(@steps, done, profile)
 
     spec before = @steps
@@ -255,7 +257,7 @@ fn list_stop(edit steps: List<Step>, name: Text, made: [Move], end: Step) {
 }
 
 fn let_go(edit steps: List<Step>, keys: [Key], end: Step) {
-  claim adds_key_ups(old steps, steps, keys, end)
+  claim adds_letting_go(old steps, steps, keys, end)
 
   for key in reverse keys { steps.push(Step { ..end, change: :key(:up, key) }) }
 }

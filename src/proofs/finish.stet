@@ -46,7 +46,6 @@ proof fn next_run_is_listed(
 
   start = planner.held[done]
   if rules.is_while_held(action_of(start, planner.gestures)) {
-    prove every i in 0..done { planner.held[i].input < start.input }
     added_steps_stand_apart(before, after, start.input)
   }
 }
@@ -85,7 +84,6 @@ proof fn last_runs_complete_it(planner: Planner, steps: [Step], profile: Profile
     planner.held.first() is none
   }
 
-  prove planner.held[..planner.held.size] == planner.held
   prove every start in planner.held { start.input == planner.gestures[start.source].position }
   prove rules.unreleased_runs_finish(steps, planner.gestures, planner.inputs, profile)
 

@@ -1,4 +1,5 @@
-// What each function that lists steps adds to the list.
+// What each function that lists steps adds to the list: `adds_press` is about `list_press`, and so
+// on. Each says how the list `after` a call extends the one `before` it.
 part of timeline
 
 spec fn added(before: [Step], after: [Step]) -> [Step] {
@@ -31,6 +32,15 @@ spec fn Step.continues(self, start: Step) -> Bool {
     and @at == start.at + rules.offset(@cause)
 }
 
+// It stops no run but that of `action`, and shows no layers but `stack`.
+spec fn Step.shows(self, action: Action, stack: [Text]) -> Bool {
+  match @change {
+    :layers(shown) => shown == stack
+    :stop(name) => action == :macro(name, :while_held)
+    :key(_, _) | :nothing => true
+  }
+}
+
 spec fn adds_moves(before: [Step], after: [Step], moves: [Move], start: Step) -> Bool {
   steps = added(before, after)
   before.is_prefix_of(after)
@@ -44,7 +54,7 @@ spec fn adds_moves(before: [Step], after: [Step], moves: [Move], start: Step) ->
     and first.cause is :pressed
 }
 
-spec fn adds_key_ups(before: [Step], after: [Step], keys: [Key], end: Step) -> Bool {
+spec fn adds_letting_go(before: [Step], after: [Step], keys: [Key], end: Step) -> Bool {
   steps = added(before, after)
   before.is_prefix_of(after)
     and (every step in steps { step.is_at(end) and step.change is :key(:up, _) })
@@ -111,15 +121,6 @@ spec fn adds_press(
     } else {
       rules.begins(steps, start.source, action, profile)
     }
-}
-
-// It stops no run but that of `action`, and shows no layers but `stack`.
-spec fn Step.shows(self, action: Action, stack: [Text]) -> Bool {
-  match @change {
-    :layers(shown) => shown == stack
-    :stop(name) => action == :macro(name, :while_held)
-    :key(_, _) | :nothing => true
-  }
 }
 
 spec fn adds_release(

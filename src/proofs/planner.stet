@@ -1,5 +1,10 @@
-// What the planner keeps true from one input to the next, and why.
+// What the planner keeps true from one input to the next. The proof of `plan` begins here:
+// - listing.stet says which steps a press or a release adds.
+// - press.stet and release.stet show that each leaves the planner sound, with stack.stet's help.
+// - finish.stet gets from a sound planner to the rules, with weaving.stet's help for the sort.
 part of timeline
+
+// ## A sound planner
 
 // This holds once it has handled the first `count` inputs.
 spec fn Planner.is_sound(self, profile: Profile, count: Int) -> Bool {
@@ -34,6 +39,7 @@ spec fn Planner.has_taken(self, count: Int, joined: [Button]) -> Bool {
     }
 }
 
+// Each gesture so far is what `decide` made of its press, under the layers that were open then.
 spec fn Planner.has_decided(self, profile: Profile, count: Int) -> Bool {
   rules.are_runs_of_presses(@gestures, @inputs)
     and rules.follow_open_layers(@gestures, profile, @inputs)
@@ -94,6 +100,7 @@ spec fn Planner.has_listed(self, profile: Profile, count: Int) -> Bool {
     and every step in @steps { not defers(@held, @gestures, step.input) }
 }
 
+// Each press, and each release among the first `count` inputs, has just the steps that it should.
 spec fn settles(
   steps: [Step],
   gestures: [Gesture],
@@ -122,9 +129,67 @@ spec fn defers(held: [Step], gestures: [Gesture], position: Int) -> Bool {
   }
 }
 
-// ## An input that changes no press
+// ## From one input to the next
 
-// It's a press that a chord has taken, or a release whose chord has already ended.
+// `step` is the moment that the input at `position` leaves the buffer, if it's ready at `ready_at`.
+spec fn advances(
+  before: Planner,
+  after: Planner,
+  step: Step,
+  position: Size,
+  ready_at: Int,
+) -> Bool {
+  after.now == max(before.now, ready_at)
+    and after.last_decided
+      == (if ready_at > before.now { some(step.source) } else { before.last_decided })
+    and step.at == after.now
+    and step.input == position
+    and step.turn == position
+    and before.inputs.get(position) is some(input)
+    and step.delay == step.at - input.at
+    and step.behind == (if ready_at < before.now { before.last_decided } else { none })
+    and step.change is :nothing
+}
+
+// The input at `position` is a release, and just its button has left `down`.
+spec fn lets_go(before: Planner, after: Planner, position: Size) -> Bool {
+  before.inputs.get(position) is some(input) and input.direction is :up and every button: Button {
+    after.down.has(button) == (before.down.has(button) and button != input.button)
+  }
+}
+
+// Listing a run that was put off changes nothing that was said of other presses, or of releases.
+proof fn settled_inputs_stand(
+  planner: Planner,
+  steps: [Step],
+  gestures: [Gesture],
+  profile: Profile,
+  count: Int,
+) {
+  require planner.is_sound(profile, count)
+  require planner.gestures.is_prefix_of(gestures)
+  require every i in planner.gestures.size..gestures.size { gestures[i].position >= count }
+  require every position in 0..count {
+    defers(planner.held, planner.gestures, position)
+      or rules.steps_of(steps, position) == rules.steps_of(planner.steps, position)
+  }
+
+  claim rules.presses_begin(steps, planner.gestures, profile)
+  claim rules.releases_undo(steps, gestures, planner.inputs, count)
+  claim rules.releases_stop(steps, gestures, planner.inputs, profile, count)
+
+  prove every gesture in planner.gestures {
+    if defers(planner.held, planner.gestures, gesture.position) {
+      rules.is_while_held(gesture.action) and gesture.is_held_after(planner.inputs, count)
+    }
+  }
+
+  prove every position, input in planner.inputs {
+    if input.direction is :up { not defers(planner.held, planner.gestures, position) }
+  }
+}
+
+// The input is a press that a chord has taken, or a release whose chord has already ended.
 proof fn passing_is_sound(before: Planner, after: Planner, profile: Profile, position: Size) {
   require before.is_sound(profile, position), position < before.inputs.size
   require after.inputs == before.inputs,
@@ -149,16 +214,6 @@ proof fn passing_is_sound(before: Planner, after: Planner, profile: Profile, pos
   )
   prove after.has_taken(position + 1, after.joined(position + 1))
   prove after.has_decided(profile, position + 1)
-  prove after.keeps_time(position + 1)
-  prove every gesture in after.gestures { not gesture.ends_at(after.inputs, position) }
   prove after.holds_unended(position + 1)
   held_layers_are_open(before.held, before.gestures, before.inputs, position)
-  held_layers_are_open(after.held, after.gestures, after.inputs, position + 1)
-  prove after.has_listed(profile, position + 1)
-}
-
-spec fn lets_go(before: Planner, after: Planner, position: Size) -> Bool {
-  before.inputs.get(position) is some(input) and input.direction is :up and every button: Button {
-    after.down.has(button) == (before.down.has(button) and button != input.button)
-  }
 }

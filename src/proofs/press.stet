@@ -18,26 +18,7 @@ spec fn Planner.decides(self, gesture: Gesture, profile: Profile, position: Size
     )
 }
 
-// `step` is the moment that the input at `position` leaves the buffer, if it's ready at `ready_at`.
-spec fn advances(
-  before: Planner,
-  after: Planner,
-  step: Step,
-  position: Size,
-  ready_at: Int,
-) -> Bool {
-  after.now == max(before.now, ready_at)
-    and after.last_decided
-      == (if ready_at > before.now { some(step.source) } else { before.last_decided })
-    and step.at == after.now
-    and step.input == position
-    and step.turn == position
-    and before.inputs.get(position) is some(input)
-    and step.delay == step.at - input.at
-    and step.behind == (if ready_at < before.now { before.last_decided } else { none })
-    and step.change is :nothing
-}
-
+// What `Planner.press` does with a press that no chord has taken.
 spec fn is_press(before: Planner, after: Planner, profile: Profile, position: Size) -> Bool {
   gesture = after.gestures.last() else return false
   start = after.held.last() else return false
@@ -66,24 +47,34 @@ proof fn press_is_sound(before: Planner, after: Planner, profile: Profile, posit
   gesture = after.gestures[before.gestures.size]
   start = after.held[before.held.size]
   inputs = before.inputs
+
+  // The gesture takes this press, and any others of its chord are still to come.
   prove before.joined(position).is_empty()
   prove after.has_taken(position + 1, gesture.buttons[1..])
   prove after.has_taken(position + 1, after.joined(position + 1))
+
+  // It's decided, timed and held.
   later_press_changes_no_past(before.gestures, gesture, inputs)
   prove after.has_decided(profile, position + 1)
   prove after.keeps_time(position + 1)
   prove fits(start, after.gestures, inputs, position + 1)
   prove after.holds_unended(position + 1)
+
+  // Any layer that it opens goes on top.
   held_layers_are_open(before.held, before.gestures, inputs, position)
   held_layers_are_open(after.held, after.gestures, inputs, position + 1)
   prove held_layers(before.held, after.gestures) == held_layers(before.held, before.gestures)
   prove after.stack == [profile.base] + rules.open_layers(after.gestures, inputs, position + 1)
+
+  // Its steps are its own, so they disturb no other input's.
   added_steps_stand_apart(before.steps, after.steps, position)
   prove has_each_input_in_order(after.steps)
   prove every step in after.steps { fits(step, after.gestures, inputs, position + 1) }
   prove rules.show_open_layers(after.steps, after.gestures, inputs, profile.base)
   settled_inputs_stand(before, after.steps, after.gestures, profile, position)
   prove settles(after.steps, after.gestures, inputs, profile, position + 1)
+
+  // The holds that they open are the new press's.
   prove every key: Key {
     held_holds(before.held, after.gestures, key) == held_holds(before.held, before.gestures, key)
   }
@@ -107,36 +98,5 @@ proof fn later_press_changes_no_past(gestures: [Gesture], newest: Gesture, input
     if fits(step, gestures, inputs, newest.position) {
       fits(step, gestures + [newest], inputs, newest.position + 1)
     }
-  }
-}
-
-// Listing a run that was put off changes nothing that was said of other presses, or of releases.
-proof fn settled_inputs_stand(
-  planner: Planner,
-  steps: [Step],
-  gestures: [Gesture],
-  profile: Profile,
-  count: Int,
-) {
-  require planner.is_sound(profile, count)
-  require planner.gestures.is_prefix_of(gestures)
-  require every i in planner.gestures.size..gestures.size { gestures[i].position >= count }
-  require every position in 0..count {
-    defers(planner.held, planner.gestures, position)
-      or rules.steps_of(steps, position) == rules.steps_of(planner.steps, position)
-  }
-
-  claim rules.presses_begin(steps, planner.gestures, profile)
-  claim rules.releases_undo(steps, gestures, planner.inputs, count)
-  claim rules.releases_stop(steps, gestures, planner.inputs, profile, count)
-
-  prove every gesture in planner.gestures {
-    if defers(planner.held, planner.gestures, gesture.position) {
-      rules.is_while_held(gesture.action) and gesture.is_held_after(planner.inputs, count)
-    }
-  }
-
-  prove every position, input in planner.inputs {
-    if input.direction is :up { not defers(planner.held, planner.gestures, position) }
   }
 }

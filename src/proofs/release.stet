@@ -57,16 +57,22 @@ proof fn release_is_sound(
   gesture = gestures[start.source]
   inputs = before.inputs
   steps = added(before.steps, after.steps)
+
+  // A release takes no press, and decides none.
   prove after.has_taken(position + 1, before.joined(position))
   prove after.has_taken(position + 1, after.joined(position + 1))
   prove after.has_decided(profile, position + 1)
   prove after.keeps_time(position + 1)
+
+  // It ends this press and no other.
   prove every source, other in gestures {
     other.ends_at(inputs, position) == (source == start.source)
   }
 
   prove lists_unended(after.held, gestures, inputs, position + 1)
   prove after.holds_unended(position + 1)
+
+  // The stack only has to change if that press had opened a layer.
   held_layers_are_open(before.held, gestures, inputs, position)
   held_layers_are_open(after.held, gestures, inputs, position + 1)
   prove if gesture.action is not :layer(_) {
@@ -76,6 +82,8 @@ proof fn release_is_sound(
   }
 
   prove after.stack == [profile.base] + rules.open_layers(gestures, inputs, position + 1)
+
+  // The new steps are the release's, or those of a run that was put off. Neither had any before.
   prove fits(end, gestures, inputs, position + 1)
   prove after.steps == before.steps + steps
   prove rules.is_while_held(gesture.action) == defers(before.held, gestures, start.input)
@@ -91,6 +99,8 @@ proof fn release_is_sound(
   prove has_each_input_in_order(after.steps)
   prove every step in after.steps { fits(step, gestures, inputs, position + 1) }
   prove rules.show_open_layers(after.steps, gestures, inputs, profile.base)
+
+  // So they're all that those two inputs lead to, and they undo the press or stop the run.
   steps_of_both(before.steps, steps)
   settled_inputs_stand(before, after.steps, gestures, profile, position)
   prove rules.steps_of(after.steps, position) == rules.steps_of(steps, position)
@@ -101,6 +111,8 @@ proof fn release_is_sound(
   }
 
   prove rules.releases_stop(after.steps, gestures, inputs, profile, position + 1)
+
+  // The press has no hold left open, and no run left to list.
   release_ends_its_holds(before.held, gestures, slot)
   prove after.is_balanced()
   prove every other in after.held {

@@ -30,15 +30,10 @@ proof fn held_layers_are_open(held: [Step], all: [Gesture], inputs: [Input], cou
     older = if is_held { held[..held.size - 1] } else { held }
     held_layers_are_open(older, all[..all.size - 1], inputs, count)
     prove held_layers(older, all) == held_layers(older, all[..all.size - 1])
-  } else {
-    prove held.first() is none
   }
 }
 
 proof fn other_release_keeps_layers(held: [Step], all: [Gesture], slot: Size) {
   require slot < held.size, action_of(held[slot], all) is not :layer(_)
   claim held_layers(held.without(slot), all) == held_layers(held, all)
-
-  prove held == held[..slot] + [held[slot]] + held[slot + 1..]
-  prove held.without(slot) == held[..slot] + held[slot + 1..]
 }

@@ -30,10 +30,6 @@ proof fn sorting_weaves(sorted: [Step], steps: [Step]) {
   require sorted.sorted(is_sooner), keeps_ties(sorted, steps, is_sooner)
   claim is_woven(sorted, steps)
 
-  prove every key: Key { open_holds(sorted, key) == open_holds(steps, key) } by {
-    permutation_sum(sorted, steps, step => step.effect_on(key))
-  }
-
   prove every position: Int {
     rules.steps_of(sorted, position) == rules.steps_of(steps, position)
   } by {
