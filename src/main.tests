@@ -1,5 +1,6 @@
 // These tests run the real main on a simulated machine.
 import server/scenarios { CommandResult, run_command, start_command }
+import ./harness
 import ./samples
 
 const files: [(Str, [u8])] = [
@@ -90,9 +91,8 @@ test "a damaged profile or recording is replayed or refused, with no panic" (
   index = Int(position) % damaged.size
   if new_byte is some(byte) { damaged[index] = byte } else { damaged.truncate(index) }
 
-  profile = parser.parse(profile_text) catch _ { return }
-  presses = recording.parse(presses_text, profile.buttons) catch _ { return }
-  expect report.render(replay.run(profile, presses), presses, show_all: true).starts_with("time")
+  session = harness.play(profile_text, presses_text) catch _ { return }
+  expect session.output(show_all: true).starts_with("time")
 }
 
 const example_profile: [u8] = embed "../examples/handheld.profile"

@@ -1,17 +1,15 @@
 import ./handheld { Sent }
-import ./parser
+import ./harness { play_sample, play_short }
 import ./report
 import ./samples { Sample }
 
-fn misses(profile_text: Str, presses_text: Str, interval: Interval) -> List<Span> {
-  mapping = parser.parse(profile_text)
-  played = replay.run(mapping, recording.parse(presses_text, mapping.buttons))
-  check(played.entries, interval).misses
+fn misses(sample: Sample, interval: Interval) -> List<Span> {
+  check(play_sample(sample).replay.entries, interval).misses
 }
 
-// Takes inputs such as "0 down a, 5 up a".
 fn misses_at_17(inputs: Str) -> List<Text> {
-  misses("buttons a b c\nlayer base\na = x\nb = x\nc = y", inputs.replace(",", "\n"), 17)
+  played = play_short("layer base\na = x\nb = x\nc = y", inputs).replay
+  check(played.entries, 17).misses
     .map(span => "{span.key} {span.direction.name} {span.length()} at {span.at}")
 }
 
@@ -47,8 +45,7 @@ test "the misses are the short presses and gaps in what a handheld would send" (
   for sample in [samples.generate(seed), samples.generate_paced(seed)] {
     sent = handheld.play(sample).sent
     for interval in [1, 3, 8, 1000] {
-      expect misses(sample.profile_text(), sample.presses_text(), interval)
-        == short_spans(sent, interval)
+      expect misses(sample, interval) == short_spans(sent, interval)
     }
   }
 }
@@ -58,7 +55,7 @@ test "nothing is missed if every key's time is at least the interval" (
   interval: Interval,
 ) {
   sample = Sample { ..samples.generate(seed), key_time: interval, own_key_times: [("x", 1000)] }
-  expect misses(sample.profile_text(), sample.presses_text(), interval).is_empty()
+  expect misses(sample, interval).is_empty()
 }
 
 // How many presses and releases a game notices, if it first reads the keyboard at `first_poll`.
@@ -84,7 +81,7 @@ test "an empty list promises just that a game notices each key event, whenever i
   sample = Sample { ..samples.generate_paced(seed), key_time: 8 }
   sent = handheld.play(sample).sent
   for interval in [1, 3, 8, 9] {
-    listed = misses(sample.profile_text(), sample.presses_text(), interval)
+    listed = misses(sample, interval)
     if not listed.is_empty() { continue }
 
     for first_poll in 0..interval {

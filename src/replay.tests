@@ -1,22 +1,8 @@
 import ./handheld { Sent }
+import ./harness { play_sample, received }
 import ./lines { Millis, Mistake }
-import ./parser
 import ./samples { Sample }
 import ./timeline { Change }
-
-// Takes inputs such as "0 down a, 5 up a", and returns what the game receives in the same form.
-fn received(profile_text: Str, inputs: Str) -> Text {
-  mapping = parser.parse("buttons a b c l r\n{profile_text}")
-  replay = run(mapping, recording.parse(inputs.replace(",", "\n"), mapping.buttons))
-  var events = List<Text>()
-  for entry in replay.entries {
-    if entry.is_sent() and entry.step.change is :key(direction, key) {
-      events.push("{entry.at()} {direction.name} {key}")
-    }
-  }
-
-  events.join(", ")
-}
 
 const plain = """
   layer base
@@ -287,11 +273,6 @@ test "a new press of a key that's only being kept down is a separate stroke" {
     == "0 down x, 17 up x, 34 down x, 51 up x"
 }
 
-fn replay_sample(sample: Sample) -> Replay {
-  mapping = parser.parse(sample.profile_text())
-  run(mapping, recording.parse(sample.presses_text(), mapping.buttons))
-}
-
 test "whatever is pressed, the game's events make sense, come in time and leave nothing down" (
   seed: u64,
 ) {
@@ -302,7 +283,7 @@ test "whatever is pressed, the game's events make sense, come in time and leave 
       .max()
     else 0
   var down = Set<Text>(), now = 0
-  for entry in replay_sample(sample).entries {
+  for entry in play_sample(sample).replay.entries {
     expect entry.step.at >= now
     expect 0 <= entry.step.delay <= max(sample.chord_time, longest_hold)
     now = entry.step.at
@@ -317,7 +298,7 @@ test "whatever is pressed, the game's events make sense, come in time and leave 
 
 test "every press is in exactly one gesture, in the order that they happened" (seed: u64) {
   sample = samples.generate(seed)
-  expect replay_sample(sample).gestures.flat_map(gesture => copy gesture.buttons)
+  expect play_sample(sample).replay.gestures.flat_map(gesture => copy gesture.buttons)
     == sample.events.filter(event => event.is_down).map(event => copy event.button)
 }
 
@@ -325,7 +306,7 @@ test "a tap's keys go down and come straight up, but for those that another sour
   seed: u64,
 ) {
   for sample in [samples.generate(seed), samples.generate_paced(seed)] {
-    played = replay_sample(sample)
+    played = play_sample(sample).replay
     sent = played.entries.filter(entry => entry.is_sent())
     for source, gesture in played.gestures {
       :keys(keys) = gesture.action else continue
@@ -353,9 +334,9 @@ test "a tap's keys go down and come straight up, but for those that another sour
 
 test "the past doesn't depend on what's pressed later" (seed: u64) {
   whole = samples.generate(seed)
-  entries = replay_sample(whole).entries
+  entries = play_sample(whole).replay.entries
   for kept, first_dropped in whole.events {
-    shorter = replay_sample(Sample { ..whole, events: whole.events[..kept] })
+    shorter = play_sample(Sample { ..whole, events: whole.events[..kept] }).replay
     expect shorter.entries.filter(entry => entry.step.at < first_dropped.at)
       == entries.filter(entry => entry.step.at < first_dropped.at)
   }
@@ -363,9 +344,9 @@ test "the past doesn't depend on what's pressed later" (seed: u64) {
 
 test "key times only delay key events, and leave no press or gap too short" (seed: u64) {
   sample = samples.generate_paced(seed)
-  paced = replay_sample(sample).entries
+  paced = play_sample(sample).replay.entries
   expect paced.map(entry => Entry { ..entry, holdback: none })
-    == replay_sample(samples.generate(seed)).entries
+    == play_sample(samples.generate(seed)).replay.entries
 
   var moved_at = Map<Text, Int>(), now = 0
   for entry in paced {
@@ -381,13 +362,13 @@ test "'while held' only takes away a run's own moves after its stop, and adds th
   seed: u64,
 ) {
   sample = samples.generate(seed)
-  played = replay_sample(sample)
+  played = play_sample(sample).replay
   steps = played.entries.map(entry => copy entry.step)
   stops = steps.filter(step => step.change is :stop(_))
   expect stops.all(stop => played.gestures[stop.source].action is :macro(_, :while_held))
 
-  mapping = parser.parse(sample.profile_text().replace(" while held", ""))
-  uncut = run(mapping, recording.parse(sample.presses_text(), mapping.buttons))
+  uncut_profile = sample.profile_text().replace(" while held", "")
+  uncut = harness.play(uncut_profile, sample.presses_text()).replay
   expect steps.filter(step => not stops.any(stop => stop.input == step.input))
     == uncut.entries
       .map(entry => copy entry.step)
@@ -398,7 +379,7 @@ test "the game receives what a handheld with a real buffer would send" (seed: u6
   for variation in 0..20 {
     sample = samples.generate(seed *% 20 +% u64(variation))
     var sent = List<Sent>()
-    for entry in replay_sample(sample).entries {
+    for entry in play_sample(sample).replay.entries {
       if entry.is_sent() and entry.step.change is :key(direction, key) {
         sent.push(Sent {
           at: entry.step.at,

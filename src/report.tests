@@ -1,18 +1,6 @@
 import ./handheld { Log, Row }
-import ./parser
+import ./harness { play_sample, rows }
 import ./samples { Sample }
-
-// Returns the table's rows, with single spaces between the columns, and the summary below them.
-fn printed(profile_text: Str, presses_text: Str, show_all: Bool) -> (List<Text>, Text) {
-  mapping = parser.parse(profile_text)
-  presses = recording.parse(presses_text, mapping.buttons)
-  (body, ending) = render(replay.run(mapping, presses), presses, show_all).cut_text("\n\n")
-  (body.lines()[1..].map(row => row.words().list().join(" ")), "{ending else ""}")
-}
-
-fn rows(profile_text: Str, inputs: Str) -> List<Text> {
-  printed("buttons a b c l r\n{profile_text}", inputs.replace(",", "\n"), show_all: true).0
-}
 
 const dual = """
   layer base
@@ -121,7 +109,7 @@ fn expected_summary(sample: Sample, log: Log) -> Text {
 fn expect_as_modeled(sample: Sample, show_all: Bool) {
   log = handheld.play(sample)
   expected = log.rows.filter(row => show_all or not row.event.starts_with("("))
-  (table, ending) = printed(sample.profile_text(), sample.presses_text(), show_all)
+  (table, ending) = play_sample(sample).printed(show_all)
   expect table.size == expected.size
   for index, row in expected { expect row.wordings().has(table[index]) }
   expect ending == expected_summary(sample, log)
