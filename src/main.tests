@@ -11,6 +11,14 @@ const files: [(Str, [u8])] = [
 
 fn with_tool(scene: fn()) { scenarios.run(main, autostart: false, files: files, scene) }
 
+// Runs the command on a profile, with inputs such as "0 down a, 5 up a". The tests of each subject
+// use this for their whole tables.
+pub fn expect_result(options: Str, profile: Str, inputs: Str, expected: CommandResult) {
+  scenarios.run(main, autostart: false, files: [("p.profile", profile.bytes)], () => {
+    expect run_command("{options} p.profile", input: inputs.replace(",", "\n")) == expected
+  })
+}
+
 test "it prints what the game receives, from a file or from standard input" with scenarios {
   expected = """
     time  event       delay  reason
@@ -125,13 +133,6 @@ test "the example of 'while held' in README.md" with scenarios {
   scenarios.run(main, autostart: false, files: [("profile", example_burst)], () => {
     ran = run_command("--all profile", input: "0 down x\n110 up x\n")
     expect ran.exit_code == 0 and readme.contains("examples/burst.profile\n{ran.stdout}```")
-  })
-}
-
-// Takes inputs such as "0 down a, 5 up a".
-fn expect_result(options: Str, profile: Str, inputs: Str, expected: CommandResult) {
-  scenarios.run(main, autostart: false, files: [("p.profile", profile.bytes)], () => {
-    expect run_command("{options} p.profile", input: inputs.replace(",", "\n")) == expected
   })
 }
 
@@ -741,86 +742,6 @@ test "a key that's declared below its time has to be declared above" with scenar
     """
   stderr = "layers: p.profile:2: unknown key 'mouse1' (declare it with 'keys' above this line)\n"
   expect_result("", profile, "0 down a", CommandResult { exit_code: 1, stderr })
-}
-
-test "layers stack, and each release undoes its own press under them" with scenarios {
-  profile = """
-    buttons a b c l m r
-    layer base
-      a = enter
-      b = esc
-      l = layer nav
-      m = layer items
-      r = layer nav
-    layer nav
-      a = home
-      b = none
-    layer items
-      a = 1
-    """
-  expected = """
-    time  event                         delay  reason
-       0  (layers: base nav)                0  l pressed in base
-      10  (layers: base nav items)          0  m pressed in base
-      20  down 1                            0  a pressed in items
-      30  (layers: base nav items nav)      0  r pressed in base
-      40  up 1                              0  a released, ending its press in items
-      50  down home                         0  a pressed in nav
-      60  (layers: base nav items)          0  r released, ending its press in base
-      70  (nothing)                         0  b pressed in nav
-      80  (layers: base items)              0  l released, ending its press in base
-     100  down esc                          0  b pressed in base
-     110  (layers: base)                    0  m released, ending its press in base
-     120  up home                           0  a released, ending its press in nav
-     130  up esc                            0  b released, ending its press in base
-     140  (nothing)                         0  c pressed, but no open layer binds it
-
-    6 key events, delayed by at most 0 ms.
-    No key remains pressed.
-
-    """
-  inputs = "0 down l, 10 down m, 20 down a, 30 down r, 40 up a, 50 down a, 60 up r, 70 down b, "
-    + "80 up l, 90 up b, 100 down b, 110 up m, 120 up a, 130 up b, 140 down c, 150 up c"
-  expect_result("--all", profile, inputs, CommandResult { stdout: expected })
-}
-
-test "the longest chord wins, unless it's too late or a layer hides it" with scenarios {
-  profile = """
-    buttons a b c l
-    chord-time 40
-    layer base
-      a = 1
-      b = 2
-      c = 3
-      a+b = tab
-      a+b+c = esc
-      l = layer nav
-    layer nav
-      b = home
-    """
-  expected = """
-    time  event      delay  reason
-       9  down esc       9  c+a+b pressed in base; waited 9 ms for a chord
-      50  up esc         0  a released, ending the press of c+a+b in base
-     140  down tab      40  b+a pressed in base; waited 40 ms for a chord
-     200  up tab         0  a released, ending the press of b+a in base
-     340  down 1        40  a pressed in base; waited 40 ms for a chord
-     340  down 2         0  b pressed in base
-     400  up 1           0  a released, ending its press in base
-     410  up 2           0  b released, ending its press in base
-     510  down 1         0  a pressed in base
-     515  down home      0  b pressed in nav
-     550  up 1           0  a released, ending its press in base
-     560  up home        0  b released, ending its press in nav
-
-    12 key events, delayed by at most 40 ms.
-    No key remains pressed.
-
-    """
-  inputs = "0 down c, 5 down a, 9 down b, 50 up a, 60 up b, 70 up c, 100 down b, 139 down a, "
-    + "200 up a, 210 up b, 300 down a, 340 down b, 400 up a, 410 up b, 500 down l, "
-    + "510 down a, 515 down b, 550 up a, 560 up b, 570 up l"
-  expect_result("", profile, inputs, CommandResult { stdout: expected })
 }
 
 test "another button, or a hold time of 0, makes a hold early" with scenarios {

@@ -1,6 +1,5 @@
 import ./handheld { Sent }
 import ./harness { play_sample, received }
-import ./lines { Millis, Mistake }
 import ./samples { Sample }
 import ./timeline { Change }
 
@@ -22,45 +21,6 @@ test "a key that two buttons share stays down until both are up" {
 
 test "an unbound button sends nothing" {
   expect received(plain, "0 down c, 1 down l, 2 up c, 3 up l") == ""
-}
-
-const layered = """
-  layer base
-    a = enter
-    b = esc
-    c = layer nav
-    l = layer nav
-    r = layer numbers
-  layer nav
-    a = home
-    b = none
-  layer numbers
-    a = 1
-  """
-
-test "a release undoes its own press, whether a layer has opened or closed since" {
-  expect received(layered, "0 down a, 1 down l, 2 up a") == "0 down enter, 2 up enter"
-  expect received(layered, "0 down l, 1 down a, 2 up l, 3 up a") == "1 down home, 3 up home"
-}
-
-test "the layer that was opened last is on top" {
-  expect received(layered, "0 down l, 1 down r, 2 down a") == "2 down 1"
-  expect received(layered, "0 down r, 1 down l, 2 down a") == "2 down home"
-}
-
-test "a layer can close while another is open above it" {
-  expect received(layered, "0 down l, 1 down r, 2 up l, 3 down a, 4 down b")
-    == "3 down 1, 4 down esc"
-}
-
-test "a button falls through the layers that don't mention it, as far as a 'none'" {
-  expect received(layered, "0 down r, 1 down b") == "1 down esc"
-  expect received(layered, "0 down l, 1 down r, 2 down b") == ""
-}
-
-test "a layer that two buttons hold stays open until both are up" {
-  expect received(layered, "0 down l, 1 down c, 2 up l, 3 down a, 4 up a, 5 up c, 6 down a")
-    == "3 down home, 4 up home, 6 down enter"
 }
 
 fn dual(options: Str) -> Text {
@@ -130,87 +90,6 @@ test "'or tap' holds for a whole tap inside it, but not for a roll" {
     == "20 down esc, 20 up esc, 20 down x, 30 up x"
   expect received(dual("or tap"), "0 down a, 10 down l, 20 up a, 30 up l")
     == "0 down x, 30 down esc, 30 up esc, 30 up x"
-}
-
-const chorded = """
-  chord-time 40
-  layer base
-    a = 1
-    b = 2
-    c = 3
-    l = layer nav
-    r = 4
-    a+b = tab
-    a+b+c = esc
-    c+r = tap enter hold shift or press
-  layer nav
-    b = home
-    c+r = end
-  """
-
-test "a chord's buttons go down in any order, within the chord time" {
-  expect received(chorded, each("0 down a, 39 down b", "0 down b, 39 down a")) == "40 down tab"
-  expect received(chorded, "0 down a, 40 down b") == "40 down 1, 40 down 2"
-}
-
-test "a chord can be pressed, or else its profile is refused at the first chord" (
-  any_time: Millis,
-  is_in_base: Bool,
-) {
-  time = each(0, 1, any_time)
-  buttons = ["a", "b", "c", "r"].first_items(each(2..=4)).map(name => "{name}")
-  meaning = each("x", "tap y hold x")
-  layer = if is_in_base { "" } else { "layer nav" }
-  profile =
-    "chord-time {time}\nlayer base\nl = layer nav\n{layer}\n{buttons.join("+")} = {meaning}\n"
-      + "b+r = z\n{if is_in_base { "layer nav" } else { "" }}"
-  inputs = "0 down l, " + buttons.map(button => "0 down {button}").join(", ")
-  events = received(profile, inputs) catch mistake {
-    expect time == 0
-    expect mistake
-      == Mistake { line: 6, message: "a chord can't be pressed when 'chord-time' is 0" }
-    return
-  }
-
-  expect events.ends_with(" down x")
-}
-
-test "a chord fires at once if no longer one is possible" {
-  expect received(chorded, "0 down c, 5 down a, 9 down b") == "9 down esc"
-}
-
-test "the first release ends a chord, and its other buttons stay silent" {
-  expect received(chorded, "0 down a, 5 down b, 60 up b, 70 down b, 80 up a, 90 up b")
-    == "40 down tab, 60 up tab, 70 down 2, 90 up 2"
-}
-
-test "a release or an outside press ends the wait" {
-  expect received(chorded, "0 down a, 5 up a") == "5 down 1, 5 up 1"
-  expect received(chorded, "0 down a, 5 down b, 9 down r") == "9 down tab, 49 down 4"
-}
-
-test "presses that made no chord can begin another" {
-  expect received(chorded, "0 down a, 5 down c, 9 down r, 20 up c")
-    == "9 down 1, 20 down enter, 20 up enter"
-}
-
-test "an outside release doesn't break a chord" {
-  expect received(chorded, "0 down r, 100 down a, 105 up r, 110 down b")
-    == "40 down 4, 140 down tab, 140 up 4"
-}
-
-test "a button that was down when a chord began can't join it by being pressed again" {
-  expect received(chorded, "0 down b, 100 down a, 105 up b, 110 down b, 200 up a, 210 up b")
-    == "40 down 2, 100 down 1, 105 up 2, 110 down 2, 200 up 1, 210 up 2"
-}
-
-test "a chord can be held, and its own buttons don't interrupt it" {
-  expect received(chorded, "0 down c, 5 down r") == "200 down shift"
-}
-
-test "a higher layer replaces a chord, or hides it by binding one of its buttons" {
-  expect received(chorded, "0 down l, 1 down c, 2 down r") == "2 down end"
-  expect received(chorded, "0 down l, 1 down a, 2 down b") == "1 down 1, 2 down home"
 }
 
 const scripted = """

@@ -32,15 +32,6 @@ test "a hold says what decided it" {
   ]
 }
 
-test "a chord names its buttons, and a press says when it waited for one" {
-  chorded = "layer base\na = x\na+b = tab"
-  expect rows(chorded, "0 down a") == ["50 down x 50 a pressed in base; waited 50 ms for a chord"]
-  expect rows(chorded, "0 down b, 8 down a, 90 up a, 95 up b") == [
-    "8 down tab 8 b+a pressed in base; waited 8 ms for a chord",
-    "90 up tab 0 a released, ending the press of b+a in base",
-  ]
-}
-
 test "each run of a macro is named, and keeps the delay of its start" {
   scripted = "layer base\na = tap macro m hold x\nmacro m\npress shift\nwait 50\nrelease shift"
   expect rows(scripted, "0 down a, 10 up a, 20 down a, 25 up a") == [
@@ -59,26 +50,6 @@ test "an input says that it was buffered if it waited even 1 ms, and not otherwi
   expect rows(dual, "0 down l, 30 down a, 30 up l")[2] == "30 down x 0 a pressed in base"
   expect rows(dual, "0 down a, 5 down l, 29 up a, 30 up l")[3]
     == "30 up x 1 a released, ending its press in base; buffered until l was decided"
-}
-
-test "a layer's release shows the layers that stay open, in their order" {
-  stacked = "layer base\na = layer p\nb = layer q\nc = layer r\nlayer p\nlayer q\nlayer r"
-  expect rows(stacked, "0 down c, 1 down a, 2 down b, 3 up c, 4 up b")[2..] == [
-    "2 (layers: base r p q) 0 b pressed in base",
-    "3 (layers: base p q) 0 c released, ending its press in base",
-    "4 (layers: base p) 0 b released, ending its press in base",
-  ]
-}
-
-test "a second button for an open layer puts it on top until that button is up" {
-  stacked = "layer base\nl = layer p\nb = layer q\nr = layer p\nlayer p\na = x\nlayer q\na = y"
-  expect rows(stacked, "0 down l, 1 down b, 2 down r, 3 down a, 4 up a, 5 up r, 6 down a")[2..] == [
-    "2 (layers: base p q p) 0 r pressed in base",
-    "3 down x 0 a pressed in p",
-    "4 up x 0 a released, ending its press in p",
-    "5 (layers: base p q) 0 r released, ending its press in base",
-    "6 down y 0 a pressed in q",
-  ]
 }
 
 // The spec doesn't say which of a key's other holders a row names.
