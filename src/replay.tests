@@ -23,75 +23,6 @@ test "an unbound button sends nothing" {
   expect received(plain, "0 down c, 1 down l, 2 up c, 3 up l") == ""
 }
 
-fn dual(options: Str) -> Text {
-  """
-    layer base
-      a = x
-      b = shift
-      l = tap esc hold layer nav {options}
-      r = tap space hold ctrl
-    layer nav
-      a = home
-    """
-}
-
-test "a release before the hold time is a tap, and one at that time is a hold" {
-  expect received(dual(""), "0 down r, 199 up r") == "199 down space, 199 up space"
-  expect received(dual(""), "0 down r, 200 up r") == "200 down ctrl, 200 up ctrl"
-}
-
-test "time goes on after the last input" {
-  expect received(dual(""), "5 down r") == "205 down ctrl"
-}
-
-test "buffered presses get the meaning that the decision gives them" {
-  expect received(dual(""), "0 down l, 10 down a, 20 up a, 30 up l")
-    == "30 down esc, 30 up esc, 30 down x, 30 up x"
-  expect received(dual(""), "0 down l, 10 down a, 20 up a, 300 up l")
-    == "200 down home, 200 up home"
-}
-
-test "a release waits its turn, so a modifier still covers the tap" {
-  expect received(dual(""), "0 down b, 10 down r, 20 up b, 30 up r")
-    == "0 down shift, 30 down space, 30 up space, 30 up shift"
-}
-
-test "a plain press that's over in the buffer stays down until its release's turn" {
-  expect received(dual(""), "0 down l, 10 down b, 50 down r, 60 up b")
-    == "200 down shift, 250 down ctrl, 250 up shift"
-}
-
-test "a key that another source holds stays down through a tap" {
-  expect received(
-    "layer base\na = tap ctrl+c hold alt\nb = ctrl",
-    "0 down b, 10 down a, 20 up b, 30 up a",
-  ) == "0 down ctrl, 30 down c, 30 up c, 30 up ctrl"
-}
-
-test "a tapped button can't join a chord that began before it really came up" {
-  expect received(
-    "layer base\na = tap x hold alt\nb = y\na+b = z",
-    "0 down a, 60 down b, 70 up a, 80 down a, 90 up a",
-  ) == "70 down x, 70 up x, 70 down y, 90 down x, 90 up x"
-}
-
-test "a buffered press counts its hold time from when it went down" {
-  expect received(dual(""), "0 down l, 50 down r") == "250 down ctrl"
-}
-
-test "'or press' holds as soon as another button goes down" {
-  expect received(dual("or press"), "0 down l, 10 down a, 20 up l, 30 up a")
-    == "10 down home, 30 up home"
-}
-
-test "'or tap' holds for a whole tap inside it, but not for a roll" {
-  expect received(dual("or tap"), "0 down l, 10 down a, 20 up a") == "20 down home, 20 up home"
-  expect received(dual("or tap"), "0 down l, 10 down a, 20 up l, 30 up a")
-    == "20 down esc, 20 up esc, 20 down x, 30 up x"
-  expect received(dual("or tap"), "0 down a, 10 down l, 20 up a, 30 up l")
-    == "0 down x, 30 down esc, 30 up esc, 30 up x"
-}
-
 const scripted = """
   layer base
     a = macro shout

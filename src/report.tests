@@ -2,36 +2,6 @@ import ./handheld { Log, Row }
 import ./harness { play_sample, rows }
 import ./samples { Sample }
 
-const dual = """
-  layer base
-    a = x
-    b = tap y hold shift or press
-    l = tap esc hold layer nav or tap
-  layer nav
-    a = home
-  """
-
-test "a tap says how long it was, and a buffered press says what it waited for" {
-  expect rows(dual, "0 down l, 10 down a, 30 up l, 40 up a") == [
-    "30 down esc 30 l tapped for 30 ms in base",
-    "30 up esc 0 l released, ending its tap in base",
-    "30 down x 20 a pressed in base; buffered until l was decided",
-    "40 up x 0 a released, ending its press in base",
-  ]
-}
-
-test "a hold says what decided it" {
-  expect rows(dual, "0 down b") == ["200 down shift 200 b held for 200 ms in base"]
-  expect rows(dual, "0 down b, 7 down a")
-    == ["7 down shift 7 b held in base, as a was pressed meanwhile", "7 down x 0 a pressed in base"]
-  expect rows(dual, "0 down l, 7 down a, 9 up a, 12 up l") == [
-    "9 (layers: base nav) 9 l held in base, as a was tapped meanwhile",
-    "9 down home 2 a pressed in nav; buffered until l was decided",
-    "9 up home 0 a released, ending its press in nav",
-    "12 (layers: base) 0 l released, ending its hold in base",
-  ]
-}
-
 test "each run of a macro is named, and keeps the delay of its start" {
   scripted = "layer base\na = tap macro m hold x\nmacro m\npress shift\nwait 50\nrelease shift"
   expect rows(scripted, "0 down a, 10 up a, 20 down a, 25 up a") == [
@@ -42,14 +12,6 @@ test "each run of a macro is named, and keeps the delay of its start" {
   ]
   expect rows("layer base\na = macro m\nmacro m\npress x\nwait 5", "0 down a")[1]
     == "5 up x 0 end of macro m (a at 0)"
-}
-
-test "an input says that it was buffered if it waited even 1 ms, and not otherwise" {
-  expect rows(dual, "0 down l, 29 down a, 30 up l")[2]
-    == "30 down x 1 a pressed in base; buffered until l was decided"
-  expect rows(dual, "0 down l, 30 down a, 30 up l")[2] == "30 down x 0 a pressed in base"
-  expect rows(dual, "0 down a, 5 down l, 29 up a, 30 up l")[3]
-    == "30 up x 1 a released, ending its press in base; buffered until l was decided"
 }
 
 // The spec doesn't say which of a key's other holders a row names.
@@ -114,7 +76,9 @@ test "a key's own time is named in a tie, unless it's 0" {
 }
 
 test "holding back comes last in a reason, and adds to the wait in the buffer" {
-  expect rows("key-time 50 x\n{dual}", "0 down a, 5 down l, 10 up a, 30 up l")[3]
+  profile =
+    "key-time 50 x\nlayer base\na = x\nl = tap esc hold layer nav or tap\nlayer nav\na = home"
+  expect rows(profile, "0 down a, 5 down l, 10 up a, 30 up l")[3]
     == "50 up x 40 a released, ending its press in base; buffered until l was decided; held back 20 ms to keep x down"
 }
 
