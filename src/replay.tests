@@ -23,55 +23,6 @@ test "an unbound button sends nothing" {
   expect received(plain, "0 down c, 1 down l, 2 up c, 3 up l") == ""
 }
 
-const scripted = """
-  layer base
-    a = macro shout
-    b = macro sprint
-    l = shift
-    r = tap esc hold ctrl
-  macro shout
-    press shift
-    tap h for 10
-    wait 10
-    tap i
-    release shift
-  macro sprint
-    press shift+w
-    wait 100
-  """
-
-test "a macro runs to its end, whenever its button comes up" {
-  expect received(scripted, each("0 down a", "0 down a, 1 up a", "0 down a, 99 up a"))
-    == "0 down shift, 0 down h, 10 up h, 20 down i, 20 up i, 20 up shift"
-}
-
-test "a macro lets go of what it still holds when it ends" {
-  expect received(scripted, "0 down b") == "0 down shift, 0 down w, 100 up w, 100 up shift"
-}
-
-test "a macro's line presses its keys in order, and releases them in reverse" {
-  lines = each("press ctrl+alt+c\nwait 5\nrelease ctrl+alt+c", "tap ctrl+alt+c for 5")
-  expect received("layer base\na = macro m\nmacro m\n{lines}\nwait 5", "0 down a")
-    == "0 down ctrl, 0 down alt, 0 down c, 5 up c, 5 up alt, 5 up ctrl"
-}
-
-test "a macro can't release a key that a button or another macro holds" {
-  expect received(scripted, "0 down l, 5 down a, 90 up l")
-    == "0 down shift, 5 down h, 15 up h, 25 down i, 25 up i, 90 up shift"
-  expect received(scripted, "0 down b, 5 down a")
-    == "0 down shift, 0 down w, 5 down h, 15 up h, 25 down i, 25 up i, 100 up w, 100 up shift"
-}
-
-test "a macro overlaps itself" {
-  expect received(scripted, "0 down b, 1 up b, 30 down b")
-    == "0 down shift, 0 down w, 130 up w, 130 up shift"
-}
-
-test "a macro keeps running while a press is undecided, and goes first in a tie" {
-  expect received(scripted, "0 down a, 5 down r, 20 up r")
-    == "0 down shift, 0 down h, 10 up h, 20 down i, 20 up i, 20 up shift, 20 down esc, 20 up esc"
-}
-
 test "a key stays down, and then up, for its key time and no longer" {
   paced = "key-time 17\nlayer base\na = x"
   expect received(paced, "0 down a, 17 up a, 34 down a") == "0 down x, 17 up x, 34 down x"

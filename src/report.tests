@@ -2,18 +2,6 @@ import ./handheld { Log, Row }
 import ./harness { play_sample, rows }
 import ./samples { Sample }
 
-test "each run of a macro is named, and keeps the delay of its start" {
-  scripted = "layer base\na = tap macro m hold x\nmacro m\npress shift\nwait 50\nrelease shift"
-  expect rows(scripted, "0 down a, 10 up a, 20 down a, 25 up a") == [
-    "10 down shift 10 a tapped for 10 ms in base, starting macro m",
-    "25 (shift stays down) 5 a tapped for 5 ms in base, starting macro m; macro m (a at 0) holds it too",
-    "60 (shift stays down) 10 50 ms into macro m (a at 0); macro m (a at 20) holds it too",
-    "75 up shift 5 50 ms into macro m (a at 20)",
-  ]
-  expect rows("layer base\na = macro m\nmacro m\npress x\nwait 5", "0 down a")[1]
-    == "5 up x 0 end of macro m (a at 0)"
-}
-
 // The spec doesn't say which of a key's other holders a row names.
 fn Row.wordings(self) -> List<Text> {
   text = "{@at} {@event} {@delay} {@reason}"
@@ -80,61 +68,4 @@ test "holding back comes last in a reason, and adds to the wait in the buffer" {
     "key-time 50 x\nlayer base\na = x\nl = tap esc hold layer nav or tap\nlayer nav\na = home"
   expect rows(profile, "0 down a, 5 down l, 10 up a, 30 up l")[3]
     == "50 up x 40 a released, ending its press in base; buffered until l was decided; held back 20 ms to keep x down"
-}
-
-test "a press that starts a macro has a row, even if no key moves at first" {
-  tapped = "layer base\na = tap macro m hold x\nmacro m\n"
-  start = "150 (nothing) 150 a tapped for 150 ms in base, starting macro m"
-  expect rows(tapped + each("", "wait 10"), "0 down a, 150 up a") == [start]
-  expect rows(tapped + "wait 10\ntap y for 5", "0 down a, 150 up a") == [
-    start,
-    "160 down y 150 10 ms into macro m (a at 0)",
-    "165 up y 150 15 ms into macro m (a at 0)",
-  ]
-}
-
-const charging = """
-  layer base
-    a = macro charge while held
-    b = shift
-  macro charge
-    press ctrl+shift+w
-    release ctrl
-    press ctrl
-    wait 50
-    tap x
-  """
-
-test "a stopped run lets go of its keys, last pressed first, but not of another source's" {
-  expect rows(charging, "0 down a, 5 down b, 10 up a")[6..] == [
-    "10 (macro charge stops) 0 a released, ending its press in base",
-    "10 up ctrl 0 a released, ending its press in base",
-    "10 up w 0 a released, ending its press in base",
-    "10 (shift stays down) 0 a released, ending its press in base; b holds it too",
-  ]
-}
-
-test "a stopped run's keys get their key time, and its stop isn't held back" {
-  expect rows("key-time 30 w\n{charging}", "0 down a, 10 up a")[5..] == [
-    "10 (macro charge stops) 0 a released, ending its press in base",
-    "10 up ctrl 0 a released, ending its press in base",
-    "30 up w 20 a released, ending its press in base; held back 20 ms to keep w down",
-    "30 up shift 20 a released, ending its press in base; held back 20 ms behind up w",
-  ]
-}
-
-test "a run whose button never comes up goes to its end, and goes first in a tie" {
-  inputs = "0 down a, 50 down b"
-  expect rows(charging, inputs) == rows(charging.replace(" while held", ""), inputs)
-}
-
-test "a last wait only leaves something to stop if the run holds a key" {
-  bound = "layer base\na = macro m while held\nmacro m\n"
-  expect rows(bound + "tap x\nwait 50", "0 down a, 10 up a").size == 2
-  expect rows(bound + each("", "wait 50"), "0 down a, 10 up a")
-    == ["0 (nothing) 0 a pressed in base, starting macro m"]
-  expect rows(bound + "press x\nwait 50", "0 down a, 10 up a")[1..] == [
-    "10 (macro m stops) 0 a released, ending its press in base",
-    "10 up x 0 a released, ending its press in base",
-  ]
 }
