@@ -136,208 +136,10 @@ test "the example of 'while held' in README.md" with scenarios {
   })
 }
 
-test "an event that's held back says why, and its delay grows" with scenarios {
-  profile = """
-    buttons a b
-    key-time 17
-    layer base
-      a = tap ctrl+c hold alt
-      b = v
-    """
-  expected = """
-    time  event      delay  reason
-      80  down ctrl     80  a tapped for 80 ms in base
-      80  down c        80  a tapped for 80 ms in base
-      97  up c          17  a released, ending its tap in base; held back 17 ms to keep c down
-      97  up ctrl       17  a released, ending its tap in base; held back 17 ms to keep ctrl down
-      97  down v        12  b pressed in base; held back 12 ms behind up ctrl
-     150  up v           0  b released, ending its press in base
-
-    6 key events, delayed by at most 80 ms.
-    No key remains pressed.
-
-    """
-  expect_result("", profile, "0 down a, 80 up a, 85 down b, 150 up b", CommandResult {
-    stdout: expected,
-  })
-}
-
-test "rows in parentheses keep their times, and hold nothing back" with scenarios {
-  profile = """
-    buttons a b l r
-    key-time 30
-    layer base
-      a = shift
-      b = shift
-      l = layer nav
-      r = x
-    layer nav
-      r = home
-    """
-  expected = """
-    time  event               delay  reason
-       0  down shift              0  a pressed in base
-       2  (shift stays down)      0  b pressed in base; a holds it too
-       4  (shift stays down)      0  a released, ending its press in base; b holds it too
-      10  (layers: base nav)      0  l pressed in base
-      30  up shift               24  b released, ending its press in base; held back 24 ms to keep shift down
-      30  down home              18  r pressed in nav; held back 18 ms behind up shift
-      30  (layers: base)          0  l released, ending its press in base
-      60  up home                25  r released, ending its press in nav; held back 25 ms to keep home down
-
-    4 key events, delayed by at most 25 ms.
-    No key remains pressed.
-
-    """
-  expect_result(
-    "--all",
-    profile,
-    "0 down a, 2 down b, 4 up a, 6 up b, 10 down l, 12 down r, 30 up l, 35 up r",
-    CommandResult { stdout: expected },
-  )
-}
-
-test "a macro keeps its own clock when its first key is held back" with scenarios {
-  profile = """
-    buttons a b y
-    key-time 20
-    layer base
-      a = space
-      b = e
-      a+b = r
-      y = macro jump
-    macro jump
-      tap space for 70
-    """
-  expected = """
-    time  event       delay  reason
-      30  down space     30  a pressed in base; waited 30 ms for a chord
-      50  up space       20  a released, ending its press in base; held back 20 ms to keep space down
-      70  down space     35  y pressed in base, starting macro jump; held back 35 ms to keep space up
-     105  up space        0  70 ms into macro jump (y at 35)
-
-    4 key events, delayed by at most 35 ms.
-    No key remains pressed.
-
-    """
-  expect_result("", profile, "0 down a, 30 up a, 35 down y, 60 up y", CommandResult {
-    stdout: expected,
-  })
-}
-
 test "a key's time can't be given twice" with scenarios {
   profile = "buttons a\nkey-time 17\nkey-time 40 esc tab\nkey-time 30 tab\nlayer base\n  a = tab\n"
   stderr = "layers: p.profile:4: the time of 'tab' is already set\n"
   expect_result("", profile, "0 down a", CommandResult { exit_code: 1, stderr })
-}
-
-test "--poll lists the presses and gaps that are too short, and exits with 4" with scenarios {
-  profile = """
-    buttons a b l
-    layer base
-      a = space
-      b = e
-      l = tap tab hold shift
-    """
-  expected = """
-    time  event       delay  reason
-       0  down space      0  a pressed in base
-       8  down tab        6  l tapped for 6 ms in base
-       8  up tab          0  l released, ending its tap in base
-      10  up space        0  a released, ending its press in base
-      40  down e          0  b pressed in base
-      57  up e            0  b released, ending its press in base
-      62  down e          0  b pressed in base
-
-    7 key events, delayed by at most 6 ms.
-    Buttons still down: b
-    Keys still pressed: e
-    A game that polls every 17 ms could miss:
-      space down for 10 ms at 0
-      tab down for 0 ms at 8
-      e up for 5 ms at 57
-
-    """
-  expect_result(
-    "--poll 17",
-    profile,
-    "0 down a, 2 down l, 8 up l, 10 up a, 40 down b, 57 up b, 62 down b",
-    CommandResult { exit_code: 4, stdout: expected },
-  )
-}
-
-test "--poll lists nothing if the key time is as long" with scenarios {
-  profile = """
-    buttons a b l
-    key-time 17
-    layer base
-      a = space
-      b = e
-      l = tap tab hold shift
-    """
-  expected = """
-    time  event       delay  reason
-       0  down space      0  a pressed in base
-       8  down tab        6  l tapped for 6 ms in base
-      25  up tab         17  l released, ending its tap in base; held back 17 ms to keep tab down
-      25  up space       15  a released, ending its press in base; held back 15 ms behind up tab
-      40  down e          0  b pressed in base
-      57  up e            0  b released, ending its press in base
-      74  down e         12  b pressed in base; held back 12 ms to keep e up
-
-    7 key events, delayed by at most 17 ms.
-    Buttons still down: b
-    Keys still pressed: e
-    A game that polls every 17 ms misses no key event. Combinations of keys aren't checked.
-
-    """
-  expect_result(
-    "--poll 17",
-    profile,
-    "0 down a, 2 down l, 8 up l, 10 up a, 40 down b, 57 up b, 62 down b",
-    CommandResult { stdout: expected },
-  )
-}
-
-test "--poll lists the keys whose own times are too short" with scenarios {
-  profile = """
-    buttons a
-    keys mouse1
-    key-time 40 enter
-    key-time 0 t mouse1
-    key-time 20
-    layer base
-      a = macro chat
-    macro chat
-      tap t
-      tap g
-      tap g
-      tap enter
-    """
-  expected = """
-    time  event       delay  reason
-     100  down t          0  a pressed in base, starting macro chat
-     100  up t            0  a pressed in base, starting macro chat
-     100  down g          0  a pressed in base, starting macro chat
-     120  up g           20  a pressed in base, starting macro chat; held back 20 ms to keep g down
-     140  down g         40  a pressed in base, starting macro chat; held back 40 ms to keep g up
-     160  up g           60  a pressed in base, starting macro chat; held back 60 ms to keep g down
-     160  down enter     60  a pressed in base, starting macro chat; held back 60 ms behind up g
-     200  up enter      100  a pressed in base, starting macro chat; held back 100 ms to keep enter down
-
-    8 key events, delayed by at most 100 ms.
-    No key remains pressed.
-    A game that polls every 25 ms could miss:
-      t down for 0 ms at 100
-      g down for 20 ms at 100
-      g up for 20 ms at 120
-      g down for 20 ms at 140
-
-    """
-  expect_result("--poll 25", profile, "100 down a, 130 up a", CommandResult {
-    exit_code: 4,
-    stdout: expected,
-  })
 }
 
 test "--poll takes a whole number from 1 to 1000" with scenarios {
@@ -348,55 +150,6 @@ test "--poll takes a whole number from 1 to 1000" with scenarios {
     value = each("0", "1001", "-1", "1.5", "1e2", "0x11", "17ms", "99999999999999999999", "")
     refused = run_command("profile presses --poll {value}")
     expect refused.exit_code == 2 and refused.stdout == "" and refused.stderr.contains("--poll")
-  })
-}
-
-test "a key whose time is 0 is held back behind the event before it" with scenarios {
-  profile = """
-    buttons a l
-    key-time 17 tab
-    layer base
-      l = tap tab hold shift
-      a = t
-    """
-  expected = """
-    time  event     delay  reason
-      80  down tab     80  l tapped for 80 ms in base
-      97  up tab       17  l released, ending its tap in base; held back 17 ms to keep tab down
-      97  down t       12  a pressed in base; held back 12 ms behind up tab
-      97  up t          7  a released, ending its press in base; held back 7 ms behind down t
-
-    4 key events, delayed by at most 80 ms.
-    No key remains pressed.
-
-    """
-  expect_result("", profile, "0 down l, 80 up l, 85 down a, 90 up a", CommandResult {
-    stdout: expected,
-  })
-}
-
-test "--poll doesn't promise that a game sees two keys down together" with scenarios {
-  profile = """
-    buttons a b
-    key-time 17
-    layer base
-      a = shift
-      b = x
-    """
-  expected = """
-    time  event       delay  reason
-       0  down shift      0  a pressed in base
-     103  down x          0  b pressed in base
-     104  up shift        0  a released, ending its press in base
-     150  up x            0  b released, ending its press in base
-
-    4 key events, delayed by at most 0 ms.
-    No key remains pressed.
-    A game that polls every 17 ms misses no key event. Combinations of keys aren't checked.
-
-    """
-  expect_result("--poll 17", profile, "0 down a, 103 down b, 104 up a, 150 up b", CommandResult {
-    stdout: expected,
   })
 }
 

@@ -1,7 +1,11 @@
+// Plain keys, and what has to hold of any replay. Layers, chords, taps, macros and key times each
+// have a file of their own.
 import ./handheld { Sent }
 import ./harness { play_sample, received }
 import ./samples { Sample }
 import ./timeline { Change }
+
+// ## Plain keys
 
 const plain = """
   layer base
@@ -23,16 +27,7 @@ test "an unbound button sends nothing" {
   expect received(plain, "0 down c, 1 down l, 2 up c, 3 up l") == ""
 }
 
-test "a key stays down, and then up, for its key time and no longer" {
-  paced = "key-time 17\nlayer base\na = x"
-  expect received(paced, "0 down a, 17 up a, 34 down a") == "0 down x, 17 up x, 34 down x"
-  expect received(paced, "0 down a, 16 up a, 33 down a") == "0 down x, 17 up x, 34 down x"
-}
-
-test "a new press of a key that's only being kept down is a separate stroke" {
-  expect received("key-time 17\nlayer base\na = x\nb = x", "0 down a, 1 up a, 2 down b, 3 up b")
-    == "0 down x, 17 up x, 34 down x, 51 up x"
-}
+// ## Random replays
 
 test "whatever is pressed, the game's events make sense, come in time and leave nothing down" (
   seed: u64,

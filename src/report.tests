@@ -1,5 +1,6 @@
+// The printed table and summary, against the model's. Each subject's tests have its own wording.
 import ./handheld { Log, Row }
-import ./harness { play_sample, rows }
+import ./harness { play_sample }
 import ./samples { Sample }
 
 // The spec doesn't say which of a key's other holders a row names.
@@ -51,21 +52,4 @@ test "with key times, they're what it would log with a queue before the game" (s
     if variation >= 2 { sample.events.truncate(sample.events.size * variation / 4) }
     expect_as_modeled(sample, show_all: variation % 2 != 0)
   }
-}
-
-test "a key's own time is named in a tie, unless it's 0" {
-  expect rows("key-time 9 x\nlayer base\na = x\nb = y", "0 down a, 1 up a, 2 down b, 3 up b")[2..]
-    == [
-      "9 down y 7 b pressed in base; held back 7 ms behind up x",
-      "9 up y 6 b released, ending its press in base; held back 6 ms behind down y",
-    ]
-  expect rows("key-time 1\nlayer base\na = x+y", "0 down a, 0 up a")[3]
-    == "1 up x 1 a released, ending its press in base; held back 1 ms to keep x down"
-}
-
-test "holding back comes last in a reason, and adds to the wait in the buffer" {
-  profile =
-    "key-time 50 x\nlayer base\na = x\nl = tap esc hold layer nav or tap\nlayer nav\na = home"
-  expect rows(profile, "0 down a, 5 down l, 10 up a, 30 up l")[3]
-    == "50 up x 40 a released, ending its press in base; buffered until l was decided; held back 20 ms to keep x down"
 }
