@@ -19,6 +19,8 @@ pub fn expect_result(options: Str, profile: Str, inputs: Str, expected: CommandR
   })
 }
 
+// ## Input and output
+
 test "it prints what the game receives, from a file or from standard input" with scenarios {
   expected = """
     time  event       delay  reason
@@ -57,6 +59,30 @@ test "--all shows the steps that send nothing" with scenarios {
   })
 }
 
+test "a byte order mark is ignored on a later line, in a profile or in presses" with scenarios {
+  profile = """
+    key-time 17
+    \u{feff}buttons a
+    chord-time 0
+    layer base
+      a = space
+    """
+  expected = """
+    time  event       delay  reason
+       0  down space      0  a pressed in base
+      17  up space       12  a released, ending its press in base; held back 12 ms to keep space down
+
+    2 key events, delayed by at most 12 ms.
+    No key remains pressed.
+
+    """
+  expect_result("", profile, "0 down a\n\u{feff}5 up a", CommandResult { stdout: expected })
+}
+
+// ## Mistakes in the files
+//
+// parser.tests and recording.tests have each mistake's message.
+
 test "a mistake names its file and line, exits with 1 and prints no events" with scenarios {
   with_tool(() => {
     expect run_command("profile", input: "0 down a\n1 up b")
@@ -69,21 +95,27 @@ test "a mistake names its file and line, exits with 1 and prints no events" with
   })
 }
 
-test "a missing file or operand exits with 2" with scenarios {
-  with_tool(() => {
-    expect run_command(each("x presses", "profile x"))
-      == CommandResult { exit_code: 2, stderr: "layers: \"x\": no such file or folder\n" }
-    expect run_command("").exit_code == 2
-    expect run_command("--help").stdout.contains("usage")
+test "a mistake in a file of presses counts its comments and blank lines" with scenarios {
+  bad_files: [(Str, [u8])] = [
+    ("p.profile", "buttons a\nlayer base\n  a = x\n"),
+    ("run.presses", "# A bad recording.\n50 down a\n\n40 up a\n"),
+  ]
+  stderr = "layers: run.presses:4: time goes backward, from 50 to 40\n"
+  scenarios.run(main, autostart: false, files: bad_files, () => {
+    expect run_command("p.profile run.presses") == CommandResult { exit_code: 1, stderr }
   })
 }
 
-test "a reader that goes away ends the tool with 141" with scenarios {
-  with_tool(() => {
-    process = start_command("profile presses")
-    process.close_output()
-    expect process.wait_for_exit(1m) == 141
-  })
+test "of two mistakes in a profile, only the first is printed" with scenarios {
+  profile = """
+    buttons a b
+    layer base
+      a = macro dash
+      b = layer nva
+    layer nav
+    """
+  stderr = "layers: p.profile:3: there's no macro 'dash'\n"
+  expect_result("", profile, "0 down a", CommandResult { exit_code: 1, stderr })
 }
 
 test "a damaged profile or recording is replayed or refused, with no panic" (
@@ -102,6 +134,38 @@ test "a damaged profile or recording is replayed or refused, with no panic" (
   session = harness.play(profile_text, presses_text) catch _ { return }
   expect session.output(show_all: true).starts_with("time")
 }
+
+// ## The command line and exit codes
+
+test "a missing file or operand exits with 2" with scenarios {
+  with_tool(() => {
+    expect run_command(each("x presses", "profile x"))
+      == CommandResult { exit_code: 2, stderr: "layers: \"x\": no such file or folder\n" }
+    expect run_command("").exit_code == 2
+    expect run_command("--help").stdout.contains("usage")
+  })
+}
+
+test "--poll takes a whole number from 1 to 1000" with scenarios {
+  with_tool(() => {
+    expect run_command("profile presses --poll 1").exit_code == 0
+    expect run_command("profile presses --poll 1000").exit_code == 4
+
+    value = each("0", "1001", "-1", "1.5", "1e2", "0x11", "17ms", "99999999999999999999", "")
+    refused = run_command("profile presses --poll {value}")
+    expect refused.exit_code == 2 and refused.stdout == "" and refused.stderr.contains("--poll")
+  })
+}
+
+test "a reader that goes away ends the tool with 141" with scenarios {
+  with_tool(() => {
+    process = start_command("profile presses")
+    process.close_output()
+    expect process.wait_for_exit(1m) == 141
+  })
+}
+
+// ## The examples in README.md
 
 const example_profile: [u8] = embed "../examples/handheld.profile"
 const example_presses: [u8] = embed "../examples/fight.presses"
@@ -134,98 +198,4 @@ test "the example of 'while held' in README.md" with scenarios {
     ran = run_command("--all profile", input: "0 down x\n110 up x\n")
     expect ran.exit_code == 0 and readme.contains("examples/burst.profile\n{ran.stdout}```")
   })
-}
-
-test "a key's time can't be given twice" with scenarios {
-  profile = "buttons a\nkey-time 17\nkey-time 40 esc tab\nkey-time 30 tab\nlayer base\n  a = tab\n"
-  stderr = "layers: p.profile:4: the time of 'tab' is already set\n"
-  expect_result("", profile, "0 down a", CommandResult { exit_code: 1, stderr })
-}
-
-test "--poll takes a whole number from 1 to 1000" with scenarios {
-  with_tool(() => {
-    expect run_command("profile presses --poll 1").exit_code == 0
-    expect run_command("profile presses --poll 1000").exit_code == 4
-
-    value = each("0", "1001", "-1", "1.5", "1e2", "0x11", "17ms", "99999999999999999999", "")
-    refused = run_command("profile presses --poll {value}")
-    expect refused.exit_code == 2 and refused.stdout == "" and refused.stderr.contains("--poll")
-  })
-}
-
-test "a chord is a mistake if the chord time is 0" with scenarios {
-  profile = """
-    buttons a b
-    chord-time 0
-    layer base
-      a = space
-      a+b = x
-    """
-  stderr = "layers: p.profile:5: a chord can't be pressed when 'chord-time' is 0\n"
-  expect_result("", profile, "0 down a, 0 down b", CommandResult { exit_code: 1, stderr })
-}
-
-test "a byte order mark is ignored on a later line, in a profile or in presses" with scenarios {
-  profile = """
-    key-time 17
-    \u{feff}buttons a
-    chord-time 0
-    layer base
-      a = space
-    """
-  expected = """
-    time  event       delay  reason
-       0  down space      0  a pressed in base
-      17  up space       12  a released, ending its press in base; held back 12 ms to keep space down
-
-    2 key events, delayed by at most 12 ms.
-    No key remains pressed.
-
-    """
-  expect_result("", profile, "0 down a\n\u{feff}5 up a", CommandResult { stdout: expected })
-}
-
-test "a reserved word isn't called an unknown key" with scenarios {
-  profile = """
-    buttons a
-    layer base
-      a = hold shift
-    """
-  stderr = "layers: p.profile:3: 'hold' is reserved, and can't be a key\n"
-  expect_result("", profile, "0 down a", CommandResult { exit_code: 1, stderr })
-}
-
-test "a key that's declared below its time has to be declared above" with scenarios {
-  profile = """
-    buttons a
-    key-time 5 mouse1
-    keys mouse1
-    layer base
-      a = mouse1
-    """
-  stderr = "layers: p.profile:2: unknown key 'mouse1' (declare it with 'keys' above this line)\n"
-  expect_result("", profile, "0 down a", CommandResult { exit_code: 1, stderr })
-}
-
-test "a mistake in a file of presses counts its comments and blank lines" with scenarios {
-  bad_files: [(Str, [u8])] = [
-    ("p.profile", "buttons a\nlayer base\n  a = x\n"),
-    ("run.presses", "# A bad recording.\n50 down a\n\n40 up a\n"),
-  ]
-  stderr = "layers: run.presses:4: time goes backward, from 50 to 40\n"
-  scenarios.run(main, autostart: false, files: bad_files, () => {
-    expect run_command("p.profile run.presses") == CommandResult { exit_code: 1, stderr }
-  })
-}
-
-test "of two mistakes in a profile, only the first is printed" with scenarios {
-  profile = """
-    buttons a b
-    layer base
-      a = macro dash
-      b = layer nva
-    layer nav
-    """
-  stderr = "layers: p.profile:3: there's no macro 'dash'\n"
-  expect_result("", profile, "0 down a", CommandResult { exit_code: 1, stderr })
 }

@@ -10,17 +10,7 @@ fn binding_of_a(text: Str) -> Binding {
   parse(in_layer(text)).layer("base").buttons.get("a") else panic("a isn't bound")
 }
 
-test "a button is bound to a key, to several or to nothing" {
-  expect binding_of_a("a = enter").action == :keys(["enter"])
-  expect binding_of_a(each("a=ctrl+c", "  a = ctrl + c  # copy")).action == :keys(["ctrl", "c"])
-  expect binding_of_a("a = none").action == :nothing
-}
-
-test "the first layer is the base" {
-  expect parse("layer one\nlayer two").base == "one"
-  expect complaint("buttons a") == "1: a profile needs a layer, such as 'layer base'"
-  expect complaint("layer one\nlayer one") == "2: there's already a layer 'one'"
-}
+// ## Names
 
 test "a profile declares its buttons, and any keys that a keyboard lacks" {
   expect complaint("buttons layer\nkeys mouse1\nlayer base\nlayer = mouse1") == "accepted"
@@ -37,6 +27,10 @@ test "a word of the language can't be a key" {
     == "4: '{word}' is reserved, and can't be a key"
   expect complaint(in_layer("{word} = x"))
     == "3: unknown button '{word}' (declare it with 'buttons')"
+}
+
+test "a reserved word isn't called an unknown key" {
+  expect complaint(in_layer("a = hold shift")) == "3: 'hold' is reserved, and can't be a key"
 }
 
 test "wherever a key is read, a word is either reserved, or accepted once it's declared as advised" {
@@ -77,6 +71,67 @@ test "every letter, digit and function key is standard" {
   for number in 1..=12 { expect complaint(in_layer("a = f{number}")) == "accepted" }
 }
 
+test "'while' and 'held' can still be names" {
+  expect complaint("buttons while\nkeys while held\nlayer held\nwhile = while+held") == "accepted"
+  expect binding_of_a("a = macro while\nmacro while").action == :macro("while", :to_end)
+  expect binding_of_a("a = macro while while held\nmacro while").action
+    == :macro("while", :while_held)
+}
+
+// ## Times in the settings
+
+test "a time can only be set once" {
+  setting = each("hold-time", "chord-time", "key-time")
+  expect complaint("{setting} 1\n{setting} 2") == "2: this time is already set"
+}
+
+fn time_of(key: Key, settings: Str) -> Int {
+  parse("{settings}\nlayer base").key_times.time_of(key)
+}
+
+test "a key has its own time, higher or lower, or the general one, or 0" {
+  settings = each(
+    "key-time 17\nkey-time 40 esc tab\nkey-time 0 1",
+    "key-time 0 1\nkey-time 40 esc tab\nkey-time 17",
+  )
+  expect ["esc", "tab", "1", "x"].map(key => time_of(key, settings)) == [40, 40, 0, 17]
+  expect time_of("x", each("", "key-time 40 esc")) == 0
+}
+
+test "a key time is a whole number from 0 to 1000" {
+  expect time_of("x", each("key-time 1000", "key-time 1000 x")) == 1000
+  word = each("1001", "-1", "1.5", "17ms", "esc", "18446744073709551615")
+  expect complaint("key-time {word}")
+    == "1: expected a whole number of milliseconds from 0 to 1000, but found '{word}'"
+  expect complaint("key-time")
+    == "1: expected a whole number of milliseconds from 0 to 1000, but the line ends"
+}
+
+test "a key's time is given once, after the key is declared" {
+  expect complaint("key-time 0\nkey-time 0") == "2: this time is already set"
+  expect complaint("key-time 40 esc tab\nkey-time 40 tab") == "2: the time of 'tab' is already set"
+  expect complaint("key-time 17\nkey-time 40 esc tab\nkey-time 30 tab")
+    == "3: the time of 'tab' is already set"
+  expect complaint("key-time 40 esc esc") == "1: the time of 'esc' is already set"
+  expect time_of("mouse1", "keys mouse1\nkey-time 5 mouse1") == 5
+  expect complaint("key-time 5 mouse1\nkeys mouse1")
+    == "1: unknown key 'mouse1' (declare it with 'keys' above this line)"
+}
+
+// ## Layers and bindings
+
+test "a button is bound to a key, to several or to nothing" {
+  expect binding_of_a("a = enter").action == :keys(["enter"])
+  expect binding_of_a(each("a=ctrl+c", "  a = ctrl + c  # copy")).action == :keys(["ctrl", "c"])
+  expect binding_of_a("a = none").action == :nothing
+}
+
+test "the first layer is the base" {
+  expect parse("layer one\nlayer two").base == "one"
+  expect complaint("buttons a") == "1: a profile needs a layer, such as 'layer base'"
+  expect complaint("layer one\nlayer one") == "2: there's already a layer 'one'"
+}
+
 test "a malformed or misplaced binding is refused" {
   expect complaint("buttons a\na = b") == "2: a binding belongs under a 'layer' line"
   expect complaint(in_layer("macro m\na = x")) == "4: a binding belongs under a 'layer' line"
@@ -114,51 +169,19 @@ test "a malformed tap-or-hold is refused" {
     == "3: a tap ends at once, so it can't keep a layer open"
 }
 
-test "a time can only be set once" {
-  setting = each("hold-time", "chord-time", "key-time")
-  expect complaint("{setting} 1\n{setting} 2") == "2: this time is already set"
-}
-
-fn time_of(key: Key, settings: Str) -> Int {
-  parse("{settings}\nlayer base").key_times.time_of(key)
-}
-
-test "a key has its own time, higher or lower, or the general one, or 0" {
-  settings = each(
-    "key-time 17\nkey-time 40 esc tab\nkey-time 0 1",
-    "key-time 0 1\nkey-time 40 esc tab\nkey-time 17",
-  )
-  expect ["esc", "tab", "1", "x"].map(key => time_of(key, settings)) == [40, 40, 0, 17]
-  expect time_of("x", each("", "key-time 40 esc")) == 0
-}
-
-test "a key time is a whole number from 0 to 1000" {
-  expect time_of("x", each("key-time 1000", "key-time 1000 x")) == 1000
-  word = each("1001", "-1", "1.5", "17ms", "esc", "18446744073709551615")
-  expect complaint("key-time {word}")
-    == "1: expected a whole number of milliseconds from 0 to 1000, but found '{word}'"
-  expect complaint("key-time")
-    == "1: expected a whole number of milliseconds from 0 to 1000, but the line ends"
-}
-
-test "a key's time is given once, after the key is declared" {
-  expect complaint("key-time 0\nkey-time 0") == "2: this time is already set"
-  expect complaint("key-time 40 esc tab\nkey-time 40 tab") == "2: the time of 'tab' is already set"
-  expect complaint("key-time 40 esc esc") == "1: the time of 'esc' is already set"
-  expect time_of("mouse1", "keys mouse1\nkey-time 5 mouse1") == 5
-  expect complaint("key-time 5 mouse1\nkeys mouse1")
-    == "1: unknown key 'mouse1' (declare it with 'keys' above this line)"
-}
-
 test "a chord is a set of different buttons" {
   expect parse(in_layer("b+a = x")).layer("base").chords.keys() == [["a", "b"]]
   expect complaint(in_layer("a+b = x\nb+a = y")) == "4: b+a is already bound in this layer"
   expect complaint(in_layer("a+a = x")) == "3: 'a' is named twice"
 }
 
-test "a chord time of 0 is fine without chords, though a button may hold several keys" {
+test "a chord time of 0 refuses a chord, though a button may hold several keys" {
+  expect complaint("chord-time 0\n" + in_layer("a = space\na+b = x"))
+    == "5: a chord can't be pressed when 'chord-time' is 0"
   expect complaint("chord-time 0\n" + in_layer("a = ctrl+c")) == "accepted"
 }
+
+// ## Macros
 
 test "a macro has to exist, and can only let go of what it holds" {
   expect complaint(in_layer("a = macro m")) == "3: there's no macro 'm'"
@@ -200,12 +223,7 @@ test "'while held' goes straight after a macro's name, and nowhere else" {
     == "3: expected 'held', but the line ends"
 }
 
-test "'while' and 'held' can still be names" {
-  expect complaint("buttons while\nkeys while held\nlayer held\nwhile = while+held") == "accepted"
-  expect binding_of_a("a = macro while\nmacro while").action == :macro("while", :to_end)
-  expect binding_of_a("a = macro while while held\nmacro while").action
-    == :macro("while", :while_held)
-}
+// ## Several mistakes
 
 test "a missing macro is reported before a missing layer that's further down" {
   expect complaint(in_layer("a = macro m\nb = layer nav")) == "3: there's no macro 'm'"

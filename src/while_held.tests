@@ -245,18 +245,6 @@ test "a buffered release stops its run when it leaves the buffer" with scenarios
   })
 }
 
-test "a tap can't run a macro while held" with scenarios {
-  profile = """
-    buttons a x
-    layer base
-      a = macro burst while held
-      x = tap macro burst while held hold shift
-    {burst}
-    """
-  stderr = "layers: p.profile:4: a tap ends at once, so it can't run a macro 'while held'\n"
-  expect_result("", profile, "0 down x, 50 up x", CommandResult { exit_code: 1, stderr })
-}
-
 test "a stopped run leaves another source's key down, and its own get their key time"
     with scenarios {
   profile = """
