@@ -2,7 +2,7 @@
 part proofs/chord_watch
 
 import ./profile { Binding, Profile, Stack }
-import ./recording { Button, Input, agree_until, is_in_order, presses }
+import ./recording { Button, Input, agree_until, is_in_order, pressed_buttons }
 
 pub data Candidate { buttons: [Button], binding: read Binding }
 
@@ -73,7 +73,7 @@ pub fn decide(
   // A chord takes the presses that come next, and skips none.
   claim if result.found is some(found) {
     found.used <= later.size
-      and found.buttons == [press.button] + presses(later[..found.used])
+      and found.buttons == [press.button] + pressed_buttons(later[..found.used])
       and are_distinct(found.buttons)
   }
 
@@ -91,7 +91,8 @@ pub fn decide(
   for index, input in later {
     invariant every chord in possible { (old possible).has(chord) }
     invariant is_drawn_from(gathered, press.button, old possible)
-    invariant gathered == [press.button] + presses(later[..index]) and are_distinct(gathered)
+    invariant gathered == [press.button] + pressed_buttons(later[..index])
+      and are_distinct(gathered)
     invariant watch(possible, gathered, best_of(found), later, index, deadline)
       == sighting(old possible, press, later, deadline)
 

@@ -5,7 +5,7 @@
 import ./chords
 import ./lines { Millis }
 import ./profile { Action, Binding, Profile, Stack }
-import ./recording { Button, Input, agree_until, is_in_order, presses }
+import ./recording { Button, Input, agree_until, is_in_order, pressed_buttons }
 import ./tap_hold
 
 // A press or a chord whose meaning is known.
@@ -50,7 +50,7 @@ pub spec fn Gesture.ends_at(self, inputs: [Input], position: Int) -> Bool {
 }
 
 // If it's a tap, its release has happened by the time that it's decided.
-pub spec fn Gesture.ends_in_time(self, inputs: [Input]) -> Bool {
+pub spec fn Gesture.tap_ends_in_time(self, inputs: [Input]) -> Bool {
   if @is_tap() {
     any position in 0..inputs.size {
       @ends_at(inputs, position) and inputs[position].at <= @decided_at()
@@ -78,9 +78,9 @@ pub fn decide(
   proved require position < inputs.size and inputs[position].direction is :down
   proved require is_in_order(inputs)
   claim result.starts_in(inputs) and result.position == position
-  claim result.ends_in_time(inputs)
+  claim result.tap_ends_in_time(inputs)
   claim every member in result.buttons { member == inputs[position].button or not down.has(member) }
-  claim result.buttons.is_prefix_of(presses(inputs[position..]))
+  claim result.buttons.is_prefix_of(pressed_buttons(inputs[position..]))
     and chords.are_distinct(result.buttons)
   claim every limit: Int {
     if profile.waits_at_most(limit) { result.decided_at() <= result.pressed_at + limit }

@@ -39,12 +39,12 @@ fn run(options: Options) -> u8 {
   }
 
   presses_text = read_input(options.presses)
-  presses = recording.parse(presses_text, profile.buttons) catch mistake {
+  recorded = recording.parse(presses_text, profile.buttons) catch mistake {
     fail Failure.invalid(file_name(options.presses), mistake)
   }
 
-  played = replay.run(profile, presses)
-  var output = report.render(played, presses, options.all), exit_code: u8 = 0
+  played = replay.run(profile, recorded)
+  var output = report.render(played, recorded, options.all), exit_code: u8 = 0
   if options.poll is some(interval) {
     check = polling.check(played.entries, interval)
     output.add(report.render_check(check))

@@ -2,10 +2,11 @@
 import ./keyboard { Key }
 import ./profile { KeyTime }
 
-pub data Holdback { until: Int, cause: Cause }
+pub data Holdback { until: Int, waits_for: Obstacle }
 
-pub type Cause =
-  | key_time
+// What kept a key event from being sent when it was due.
+pub type Obstacle =
+  | key_time                // Its own key had only just moved.
   | behind(position: Size)  // The key event before it was sent late.
 
 pub data Sent { position: Size, at: Int }
@@ -26,12 +27,12 @@ pub fn Pacer.send(edit self, position: Size, due: Int, key: Key, time: KeyTime) 
   @free_at[key] = at + time
   if at == due { return none }
 
-  // In a tie, the key's own time is the cause, unless it's 0.
-  cause: Cause = if previous is some(sent) and (sent.at > free_at or time == 0) {
+  // In a tie, the key's own time is the obstacle, unless it's 0.
+  waits_for: Obstacle = if previous is some(sent) and (sent.at > free_at or time == 0) {
     :behind(sent.position)
   } else {
     :key_time
   }
 
-  Holdback { until: at, cause }
+  Holdback { until: at, waits_for }
 }

@@ -39,7 +39,7 @@ pub spec fn takes_turns(inputs: [Input]) -> Bool {
 }
 
 // The buttons that these inputs press, in order.
-pub spec fn presses(inputs: [Input]) -> [Button] {
+pub spec fn pressed_buttons(inputs: [Input]) -> [Button] {
   inputs.filter(input => input.direction is :down).map(input => input.button)
 }
 

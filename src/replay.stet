@@ -5,7 +5,7 @@ import ./gestures { Gesture }
 import ./keyboard { Key, Keyboard, Outcome }
 import ./pacing { Holdback, Pacer }
 import ./profile { KeyTimes, Profile }
-import ./recording { Recording, presses }
+import ./recording { Recording, pressed_buttons }
 import ./rules
 import ./timeline { Step, Timeline, open_holds }
 
@@ -72,7 +72,7 @@ pub fn run(profile: Profile, recording: Recording) -> Replay {
   // No press is lost, repeated or reordered, and inputs take effect in the order that they came,
   // but for a tap's release.
   claim rules.are_runs_of_presses(result.gestures, recording.inputs)
-  claim rules.buttons_of(result.gestures) == presses(recording.inputs)
+  claim rules.buttons_of(result.gestures) == pressed_buttons(recording.inputs)
   claim rules.leave_in_turn(result.steps())
   claim every j, later in result.entries {
     every earlier in result.entries[..j] { rules.may_precede(earlier.step, later.step) }

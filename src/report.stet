@@ -7,7 +7,7 @@ import ./replay { Entry, Replay }
 import ./timeline { Step }
 
 // With `show_all`, it also lists the steps that the game doesn't hear of, in parentheses.
-pub fn render(played: Replay, presses: Recording, show_all: Bool) -> Text {
+pub fn render(played: Replay, recording: Recording, show_all: Bool) -> Text {
   // A key event that's held back is passed by rows in parentheses. Ties have to keep their order.
   var positions = List.filled_by(played.entries.size, position => position)
   positions.sort_by_int(position => played.entries[position].at())
@@ -20,7 +20,7 @@ pub fn render(played: Replay, presses: Recording, show_all: Bool) -> Text {
     }
   }
 
-  unicode.format_table(rows, [:right, :left, :right]) + "\n" + summary(played, presses)
+  unicode.format_table(rows, [:right, :left, :right]) + "\n" + summary(played, recording)
 }
 
 fn event(entry: Entry) -> Text {
@@ -45,7 +45,7 @@ fn reason(played: Replay, entry: Entry) -> Text {
 
   if entry.holdback is some(holdback) and entry.step.change is :key(direction, key) {
     text.add("; held back {entry.held_back_by()} ms ")
-    text.add(match holdback.cause {
+    text.add(match holdback.waits_for {
       :key_time => "to keep {key} {if direction is :up { "down" } else { "up" }}"
       :behind(earlier) => "behind {event(played.entries[earlier])}"
     })
@@ -86,8 +86,8 @@ fn chord_wait(gesture: Gesture) -> Text {
 }
 
 fn noun(gesture: Gesture) -> Str {
-  decision = gesture.tap_or_hold else return "press"
-  if decision.verdict is :tapped { "tap" } else { "hold" }
+  if gesture.tap_or_hold is none { return "press" }
+  if gesture.is_tap() { "tap" } else { "hold" }
 }
 
 fn place(gesture: Gesture) -> Text {
@@ -102,15 +102,15 @@ fn source_name(gesture: Gesture) -> Text {
   "macro {name} ({button_names(gesture)} at {gesture.pressed_at})"
 }
 
-fn summary(played: Replay, presses: Recording) -> Text {
+fn summary(played: Replay, recording: Recording) -> Text {
   count = played.entries.count(entry => entry.is_sent())
   var text = count.with_noun("key event", "key events")
   delays =
     played.entries.filter_map(entry => if entry.is_sent() { some(entry.delay()) } else { none })
   if delays.max() is some(longest) { text.add(", delayed by at most {longest} ms") }
   text.add(".\n")
-  if not presses.still_down.is_empty() {
-    text.add("Buttons still down: {presses.still_down.keys().sorted().join(" ")}\n")
+  if not recording.still_down.is_empty() {
+    text.add("Buttons still down: {recording.still_down.keys().sorted().join(" ")}\n")
   }
 
   if played.keys_down.is_empty() {

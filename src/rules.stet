@@ -3,7 +3,7 @@ import ./gestures { Gesture, decide }
 import ./keyboard { Key, Source }
 import ./macros { Move, balance }
 import ./profile { Action, KeyTimes, Profile, Stack }
-import ./recording { Button, Direction, Input, is_down_after, is_in_order, presses }
+import ./recording { Button, Direction, Input, is_down_after, is_in_order, pressed_buttons }
 import ./replay { Entry }
 import ./timeline { Cause, Step, open_holds }
 
@@ -22,7 +22,7 @@ pub spec fn handled_at(step: Step) -> Int { step.at - offset(step.cause) }
 pub spec fn are_runs_of_presses(gestures: [Gesture], inputs: [Input]) -> Bool {
   every source, gesture in gestures {
     gesture.starts_in(inputs)
-      and gesture.buttons.is_prefix_of(presses(inputs[gesture.position..]))
+      and gesture.buttons.is_prefix_of(pressed_buttons(inputs[gesture.position..]))
       and every earlier in 0..source { gestures[earlier].position < gesture.position }
   }
 }
@@ -108,8 +108,13 @@ pub spec fn steps_of(steps: [Step], position: Int) -> [Step] {
   steps.filter(step => step.input == position)
 }
 
-// These steps are one source moving these keys, in order, and nothing else.
-pub spec fn are_moves(steps: [Step], source: Source, direction: Direction, keys: [Key]) -> Bool {
+// These steps are one source pressing or releasing these keys, in order, and nothing else.
+pub spec fn are_key_changes(
+  steps: [Step],
+  source: Source,
+  direction: Direction,
+  keys: [Key],
+) -> Bool {
   steps.size == keys.size and every i, step in steps {
     step.source == source and step.change == :key(direction, keys[i])
   }
@@ -135,7 +140,7 @@ pub spec fn are_run(steps: [Step], source: Source, moves: [Move]) -> Bool {
 pub spec fn begins(steps: [Step], source: Source, action: Action, profile: Profile) -> Bool {
   first = steps.first() else return false
   first.cause is :pressed and match action {
-    :keys(keys) => are_moves(steps, source, :down, keys)
+    :keys(keys) => are_key_changes(steps, source, :down, keys)
     :layer(_) => steps is [step] and step.source == source and step.change is :layers(_)
     :macro(name, _) =>
       profile.macros.get(name) is some(macro) and are_run(steps, source, macro.moves)
@@ -145,7 +150,7 @@ pub spec fn begins(steps: [Step], source: Source, action: Action, profile: Profi
 
 pub spec fn undoes(steps: [Step], source: Source, action: Action) -> Bool {
   match action {
-    :keys(keys) => are_moves(steps, source, :up, keys.reversed())
+    :keys(keys) => are_key_changes(steps, source, :up, keys.reversed())
     :layer(_) => steps is [step] and step.source == source and step.change is :layers(_)
     :macro(_, _) | :nothing => steps.is_empty()
   }
@@ -355,7 +360,7 @@ pub spec fn waits_only_as_needed(entry: Entry, before: [Entry], times: KeyTimes)
     sends(earlier, key) and entry.at() == earlier.at() + times.time_of(key)
   }
 
-  entry.is_sent() and entry.at() > entry.step.at and match holdback.cause {
+  entry.is_sent() and entry.at() > entry.step.at and match holdback.waits_for {
     :key_time => key_time_ran_out
     :behind(position) => not key_time_ran_out
       and is_last_sent(before, position)

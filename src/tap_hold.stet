@@ -2,7 +2,7 @@
 part proofs/tap_hold_watch
 
 import ./profile { Interruption }
-import ./recording { Button, Input, agree_until, is_in_order, presses }
+import ./recording { Button, Input, agree_until, is_in_order, pressed_buttons }
 
 pub type Verdict =
   | tapped
@@ -32,7 +32,7 @@ pub fn decide(
   var pressed_since = Set<Button>()
   for index, input in later {
     invariant every button: Button {
-      pressed_since.has(button) == presses(later[..index]).has(button)
+      pressed_since.has(button) == pressed_buttons(later[..index]).has(button)
     }
 
     invariant watch(buttons, later, index, deadline, interruption)

@@ -13,7 +13,7 @@ import ./lines { Millis }
 import ./macros { Move, are_in_order, balance }
 import ./profile { Action, Profile, Stack }
 import ./recording {
-  Button, Direction, Input, Recording, is_down_after, is_in_order, presses, takes_turns,
+  Button, Direction, Input, Recording, is_down_after, is_in_order, pressed_buttons, takes_turns,
 }
 import ./rules
 
@@ -137,7 +137,7 @@ fn Planner.finish_runs(edit self, profile: Profile) {
 // Puts the runs' steps among the rest, and moves a tap's release up to its press. The sort has to
 // be stable, so that one input's steps in the same millisecond stay in their order.
 fn weave(edit steps: List<Step>) {
-  proved require has_each_input_in_order(steps)
+  proved require can_be_woven(steps)
   claim is_woven(steps, old steps)
 
   steps.sort_by(step => (step.at, step.turn, step.input))
@@ -286,7 +286,7 @@ pub spec fn keeps_rules(
     })
     and (every step in steps { rules.is_truthful(step, inputs, gestures) })
     and rules.are_runs_of_presses(gestures, inputs)
-    and rules.buttons_of(gestures) == presses(inputs)
+    and rules.buttons_of(gestures) == pressed_buttons(inputs)
     and rules.leave_in_turn(steps)
     and (every j, later in steps {
       every earlier in steps[..j] { rules.may_precede(earlier, later) }

@@ -4,7 +4,7 @@ part of timeline
 // `steps` are the planner's, and then the whole of each run that its first `done` presses put off.
 spec fn Planner.is_followed_by_runs(self, steps: [Step], done: Int, profile: Profile) -> Bool {
   0 <= done <= @held.size
-    and has_each_input_in_order(steps)
+    and can_be_woven(steps)
     and (every key: Key { open_holds(steps, key) == open_holds(@steps, key) })
     and (every step in steps {
       @steps.has(step) or any start in @held[..done] {
@@ -55,13 +55,13 @@ spec fn is_complete(steps: [Step], gestures: [Gesture], inputs: [Input], profile
   (if (every button: Button { not is_down_after(inputs, button) }) {
     every key: Key { open_holds(steps, key) == 0 }
   })
-    and rules.buttons_of(gestures) == presses(inputs)
+    and rules.buttons_of(gestures) == pressed_buttons(inputs)
     and rules.are_runs_of_presses(gestures, inputs)
     and rules.follow_open_layers(gestures, profile, inputs)
     and (every gesture in gestures {
-      gesture.ends_in_time(inputs) and waits_within(gesture, profile)
+      gesture.tap_ends_in_time(inputs) and waits_within(gesture, profile)
     })
-    and has_each_input_in_order(steps)
+    and can_be_woven(steps)
     and (every step in steps { fits(step, gestures, inputs, inputs.size) })
     and rules.show_open_layers(steps, gestures, inputs, profile.base)
     and settles(steps, gestures, inputs, profile, inputs.size)

@@ -44,7 +44,7 @@ spec fn Step.shows(self, action: Action, stack: [Text]) -> Bool {
 spec fn adds_moves(before: [Step], after: [Step], moves: [Move], start: Step) -> Bool {
   steps = added(before, after)
   before.is_prefix_of(after)
-    and has_each_input_in_order(steps)
+    and can_be_woven(steps)
     and (every step in steps { step.continues(start) })
     and (every key: Key {
       open_holds(after, key) == open_holds(before, key) + balance(moves, key)
@@ -61,7 +61,7 @@ spec fn adds_letting_go(before: [Step], after: [Step], keys: [Key], end: Step) -
     and (every key: Key {
       open_holds(after, key) == open_holds(before, key) - keys.count(held => held == key)
     })
-    and rules.are_moves(steps, end.source, :up, keys.reversed())
+    and rules.are_key_changes(steps, end.source, :up, keys.reversed())
 }
 
 spec fn adds_run(
@@ -74,7 +74,7 @@ spec fn adds_run(
 ) -> Bool {
   steps = added(before, after)
   before.is_prefix_of(after)
-    and has_each_input_in_order(steps)
+    and can_be_woven(steps)
     and (every key: Key { open_holds(after, key) == open_holds(before, key) })
     and if end is some(release) {
       (every step in steps {
@@ -105,7 +105,7 @@ spec fn adds_press(
 ) -> Bool {
   steps = added(before, after)
   before.is_prefix_of(after)
-    and has_each_input_in_order(steps)
+    and can_be_woven(steps)
     and (every key: Key {
       open_holds(after, key) == open_holds(before, key) + holds_of(action, key)
     })
@@ -134,7 +134,7 @@ spec fn adds_release(
 ) -> Bool {
   steps = added(before, after)
   before.is_prefix_of(after)
-    and has_each_input_in_order(steps)
+    and can_be_woven(steps)
     and (every key: Key {
       open_holds(after, key) == open_holds(before, key) - holds_of(action, key)
     })

@@ -24,14 +24,14 @@ spec fn Planner.joined(self, count: Int) -> [Button] {
   require 0 <= count <= @inputs.size
 
   taken = rules.buttons_of(@gestures)
-  taken[min(presses(@inputs[..count]).size, taken.size)..]
+  taken[min(pressed_buttons(@inputs[..count]).size, taken.size)..]
 }
 
 // Every press so far is in a gesture, and so are `joined`, which come next and are part of a chord.
 spec fn Planner.has_taken(self, count: Int, joined: [Button]) -> Bool {
   0 <= count <= @inputs.size
-    and rules.buttons_of(@gestures) == presses(@inputs[..count]) + joined
-    and joined.is_prefix_of(presses(@inputs[count..]))
+    and rules.buttons_of(@gestures) == pressed_buttons(@inputs[..count]) + joined
+    and joined.is_prefix_of(pressed_buttons(@inputs[count..]))
     and chords.are_distinct(joined)
     and (every button in joined { not is_down_after(@inputs[..count], button) })
     and every button: Button {
@@ -44,7 +44,9 @@ spec fn Planner.has_decided(self, profile: Profile, count: Int) -> Bool {
   rules.are_runs_of_presses(@gestures, @inputs)
     and rules.follow_open_layers(@gestures, profile, @inputs)
     and every gesture in @gestures {
-      gesture.position < count and gesture.ends_in_time(@inputs) and waits_within(gesture, profile)
+      gesture.position < count
+        and gesture.tap_ends_in_time(@inputs)
+        and waits_within(gesture, profile)
     }
 }
 
@@ -92,7 +94,7 @@ spec fn action_of(step: Step, gestures: [Gesture]) -> Action {
 
 // The steps are all that the first `count` inputs lead to, but for the runs that are still held.
 spec fn Planner.has_listed(self, profile: Profile, count: Int) -> Bool {
-  has_each_input_in_order(@steps)
+  can_be_woven(@steps)
     and (every step in @steps { fits(step, @gestures, @inputs, count) })
     and rules.show_open_layers(@steps, @gestures, @inputs, profile.base)
     and settles(@steps, @gestures, @inputs, profile, count)

@@ -5,10 +5,10 @@ part of timeline
 spec fn Planner.decides(self, gesture: Gesture, profile: Profile, position: Size) -> Bool {
   gesture.position == position
     and gesture.starts_in(@inputs)
-    and gesture.ends_in_time(@inputs)
+    and gesture.tap_ends_in_time(@inputs)
     and waits_within(gesture, profile)
     and (every button in gesture.buttons { not @down.has(button) })
-    and gesture.buttons.is_prefix_of(presses(@inputs[position..]))
+    and gesture.buttons.is_prefix_of(pressed_buttons(@inputs[position..]))
     and chords.are_distinct(gesture.buttons)
     and rules.is_decided_under(
       gesture,
@@ -68,7 +68,7 @@ proof fn press_is_sound(before: Planner, after: Planner, profile: Profile, posit
 
   // Its steps are its own, so they disturb no other input's.
   added_steps_stand_apart(before.steps, after.steps, position)
-  prove has_each_input_in_order(after.steps)
+  prove can_be_woven(after.steps)
   prove every step in after.steps { fits(step, after.gestures, inputs, position + 1) }
   prove rules.show_open_layers(after.steps, after.gestures, inputs, profile.base)
   settled_inputs_stand(before, after.steps, after.gestures, profile, position)

@@ -96,7 +96,7 @@ proof fn release_is_sound(
   }
 
   joining_keeps_order(before.steps, steps)
-  prove has_each_input_in_order(after.steps)
+  prove can_be_woven(after.steps)
   prove every step in after.steps { fits(step, gestures, inputs, position + 1) }
   prove rules.show_open_layers(after.steps, gestures, inputs, profile.base)
 
@@ -144,12 +144,12 @@ proof fn steps_of_both(first: [Step], second: [Step]) {
 }
 
 proof fn joining_keeps_order(first: [Step], second: [Step]) {
-  require has_each_input_in_order(first), has_each_input_in_order(second)
+  require can_be_woven(first), can_be_woven(second)
   require every one in first {
     every other in second { one.input != other.input }
   }
 
-  claim has_each_input_in_order(first + second)
+  claim can_be_woven(first + second)
 }
 
 proof fn release_ends_its_holds(held: [Step], gestures: [Gesture], slot: Size) {

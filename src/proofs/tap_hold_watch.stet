@@ -36,7 +36,8 @@ pub spec fn watch(
     return Decision { verdict: :held_long, at: deadline }
   }
 
-  if verdict_of(buttons, presses(later[..index]), later[index], interruption) is some(verdict) {
+  if verdict_of(buttons, pressed_buttons(later[..index]), later[index], interruption)
+      is some(verdict) {
     return Decision { verdict, at: later[index].at }
   }
 
@@ -60,7 +61,7 @@ pub proof fn watch_ignores_future(
 
   if index < later.size
       and later[index].at < deadline
-      and verdict_of(buttons, presses(later[..index]), later[index], interruption) is none {
+      and verdict_of(buttons, pressed_buttons(later[..index]), later[index], interruption) is none {
     watch_ignores_future(buttons, later, other, index + 1, deadline, interruption)
   }
 }

@@ -7,7 +7,8 @@ spec fn is_sooner(first: Step, second: Step) -> Bool {
   if first.turn != second.turn { first.turn < second.turn } else { first.input < second.input }
 }
 
-spec fn has_each_input_in_order(steps: [Step]) -> Bool {
+// Each input's own steps are in order of time and share one turn, so the sort needn't move them.
+spec fn can_be_woven(steps: [Step]) -> Bool {
   every j, later in steps {
     every i in 0..j {
       if steps[i].input == later.input { steps[i].at <= later.at and steps[i].turn == later.turn }
@@ -26,7 +27,7 @@ spec fn is_woven(woven: [Step], steps: [Step]) -> Bool {
 }
 
 proof fn sorting_weaves(sorted: [Step], steps: [Step]) {
-  require has_each_input_in_order(steps), is_permutation(sorted, steps)
+  require can_be_woven(steps), is_permutation(sorted, steps)
   require sorted.sorted(is_sooner), keeps_ties(sorted, steps, is_sooner)
   claim is_woven(sorted, steps)
 
@@ -38,7 +39,7 @@ proof fn sorting_weaves(sorted: [Step], steps: [Step]) {
 }
 
 proof fn sort_keeps_each_input(sorted: [Step], steps: [Step], position: Int) {
-  require has_each_input_in_order(steps)
+  require can_be_woven(steps)
   require sorted.sorted(is_sooner), keeps_ties(sorted, steps, is_sooner)
   claim rules.steps_of(sorted, position) == rules.steps_of(steps, position)
 
@@ -89,7 +90,7 @@ proof fn insertion_is_stable_sort(steps: [Step]) {
 }
 
 proof fn insertion_keeps_each_input(steps: [Step], position: Int) {
-  require has_each_input_in_order(steps)
+  require can_be_woven(steps)
   claim rules.steps_of(insertion_sort(steps), position) == rules.steps_of(steps, position)
 
   if steps.last() is some(last) {
