@@ -1,4 +1,5 @@
-// What a timeline has to say of its recording. The claims on `replay.run` are made of these.
+// The terms of the claims on `replay.run`: what a timeline has to say of its recording, and when
+// its key events may then be sent. None of this runs, and it's kept apart from the code on purpose.
 import ./gestures { Gesture, decide }
 import ./keyboard { Key, Source }
 import ./macros { Move, balance }
@@ -7,16 +8,7 @@ import ./recording { Button, Direction, Input, is_down_after, is_in_order, press
 import ./replay { Entry }
 import ./timeline { Cause, Step, open_holds }
 
-// How long after its input took effect a step comes. Only a macro goes on after that.
-pub spec fn offset(cause: Cause) -> Int {
-  match cause {
-    :pressed | :released(_) => 0
-    :macro_continued(time) | :macro_ended(time) => time
-  }
-}
-
-// When the step's input left the buffer.
-pub spec fn handled_at(step: Step) -> Int { step.at - offset(step.cause) }
+// ## No press is lost
 
 // Each gesture is a run of presses with none between them, and begins after the one before it.
 pub spec fn are_runs_of_presses(gestures: [Gesture], inputs: [Input]) -> Bool {
@@ -31,21 +23,18 @@ pub spec fn buttons_of(gestures: [Gesture]) -> [Button] {
   gestures.flat_map(gesture => gesture.buttons)
 }
 
-// A later turn's step only overtakes an earlier one's if that's further on in a macro, and isn't
-// due yet.
-pub spec fn may_precede(first: Step, second: Step) -> Bool {
-  first.turn <= second.turn or handled_at(second) <= first.at < second.at
-}
+// ## Order and delay
 
-// Inputs leave the buffer in their turns, and each at just one time. So all of a macro's moves
-// count from the same start.
-pub spec fn leave_in_turn(steps: [Step]) -> Bool {
-  every one in steps {
-    every other in steps {
-      if one.turn <= other.turn { handled_at(one) <= handled_at(other) }
-    }
+// How long after its input took effect a step comes. Only a macro goes on after that.
+pub spec fn offset(cause: Cause) -> Int {
+  match cause {
+    :pressed | :released(_) => 0
+    :macro_continued(time) | :macro_ended(time) => time
   }
 }
+
+// When the step's input left the buffer.
+pub spec fn handled_at(step: Step) -> Int { step.at - offset(step.cause) }
 
 // An input leaves the buffer once it has happened, and every press up to it has been decided.
 pub spec fn leaves_buffer_at(gestures: [Gesture], inputs: [Input], position: Int) -> Int {
@@ -95,13 +84,23 @@ pub spec fn is_truthful(step: Step, inputs: [Input], gestures: [Gesture]) -> Boo
     and step.delay == handled_at(step) - input.at >= 0
 }
 
-// A run is only stopped by its own press's release, and only if it's bound `while held`.
-pub spec fn may_stop(step: Step, gestures: [Gesture], inputs: [Input]) -> Bool {
-  :stop(name) = step.change else return true
-  gestures.get(step.source) is some(gesture)
-    and gesture.action == :macro(name, :while_held)
-    and gesture.ends_at(inputs, step.input)
+// Inputs leave the buffer in their turns, and each at just one time. So all of a macro's moves
+// count from the same start.
+pub spec fn leave_in_turn(steps: [Step]) -> Bool {
+  every one in steps {
+    every other in steps {
+      if one.turn <= other.turn { handled_at(one) <= handled_at(other) }
+    }
+  }
 }
+
+// A later turn's step only overtakes an earlier one's if that's further on in a macro, and isn't
+// due yet.
+pub spec fn may_precede(first: Step, second: Step) -> Bool {
+  first.turn <= second.turn or handled_at(second) <= first.at < second.at
+}
+
+// ## What a press begins, and its release undoes
 
 // What the input at `position` led to.
 pub spec fn steps_of(steps: [Step], position: Int) -> [Step] {
@@ -156,8 +155,6 @@ pub spec fn undoes(steps: [Step], source: Source, action: Action) -> Bool {
   }
 }
 
-pub spec fn is_while_held(action: Action) -> Bool { action is :macro(_, :while_held) }
-
 // Each press leads to just what its gesture means. `releases_stop` and `unreleased_runs_finish`
 // cover the macros that run while held, here and in `releases_undo`.
 pub spec fn presses_begin(steps: [Step], gestures: [Gesture], profile: Profile) -> Bool {
@@ -178,6 +175,8 @@ pub spec fn releases_undo(steps: [Step], gestures: [Gesture], inputs: [Input], c
     }
   }
 }
+
+// ## Taps
 
 pub spec fn taps_keys(gesture: Gesture) -> Bool {
   gesture.action is :keys(_)
@@ -209,6 +208,18 @@ pub spec fn taps_stand_together(steps: [Step], gestures: [Gesture]) -> Bool {
       }
     }
   }
+}
+
+// ## Macros that run while held
+
+pub spec fn is_while_held(action: Action) -> Bool { action is :macro(_, :while_held) }
+
+// A run is only stopped by its own press's release, and only if it's bound `while held`.
+pub spec fn may_stop(step: Step, gestures: [Gesture], inputs: [Input]) -> Bool {
+  :stop(name) = step.change else return true
+  gestures.get(step.source) is some(gesture)
+    and gesture.action == :macro(name, :while_held)
+    and gesture.ends_at(inputs, step.input)
 }
 
 // The run makes just the moves that are due by `time`. If any are left, its release stops it and
@@ -285,6 +296,8 @@ pub spec fn unreleased_runs_finish(
   }
 }
 
+// ## Layers
+
 pub spec fn layer_of(action: Action) -> Text? {
   if action is :layer(name) { some(name) } else { none }
 }
@@ -333,6 +346,10 @@ pub spec fn follow_open_layers(gestures: [Gesture], profile: Profile, inputs: [I
     is_decided_under(gesture, open_layers(gestures, inputs, gesture.position), profile, inputs)
   }
 }
+
+// ## Key times
+//
+// These are about a replay's entries, which add any holding back to the timeline's steps.
 
 // The game hears `key` go down or come up.
 pub spec fn sends(entry: Entry, key: Key) -> Bool {
