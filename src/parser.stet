@@ -17,12 +17,20 @@ const default_key_time = 0
 
 type Section = settings | layer(name: Text) | macro(name: Text)
 
-// A name that may be defined further down, so it's checked at the end.
-data Mention { kind: Kind, name: Text, line: Int }
-type Kind = layer | macro
+// A layer or a macro may be defined further down, so each mention of one is checked at the end.
+data Mention { kind: SectionKind, name: Text, line: Int }
 
-// What has to be known before it's used.
-type Declared = button | key
+// The sections that a binding can name. Users see `noun` in messages.
+table SectionKind | noun: Str {
+  layer           | "layer"
+  macro           | "macro"
+}
+
+// The names that have to be declared before they're used. Users see both columns in messages.
+table NameKind | noun: Str | declared_with: Str {
+  button       | "button"  | "buttons"
+  key          | "key"     | "keys"
+}
 
 type Parser {
   section: Section = :settings,
@@ -64,7 +72,7 @@ fn Parser.read_line(edit self, edit line: Line) {
 
 fn Parser.finish(take self) -> Profile {
   if @mentions.first_where(mention => not @defines(mention)) is some(unknown) {
-    fail Mistake { line: unknown.line, message: "there's no {unknown.kind.name} '{unknown.name}'" }
+    fail Mistake { line: unknown.line, message: "there's no {unknown.kind.noun} '{unknown.name}'" }
   }
 
   base = @layers.keys().first()
@@ -105,30 +113,39 @@ fn Parser.read_setting(edit self, edit line: Line) {
 }
 
 fn read_time(edit line: Line, edit setting: Millis?) {
-  if setting is not none { fail line.mistake("this time is already set") }
+  refuse_if_set(setting, line)
   setting = line.millis()
+}
+
+fn refuse_if_set(time: Int?, line: Line) {
+  if time is not none { fail line.mistake("this time is already set") }
 }
 
 // Reads "MS [KEY…]". With no keys, the time is for each key that has none of its own.
 fn Parser.read_key_time(edit self, edit line: Line) {
   time = line.number_up_to(max_key_time, "a whole number of milliseconds from 0 to {max_key_time}")
   if line.is_finished() {
-    if @key_time is not none { fail line.mistake("this time is already set") }
+    refuse_if_set(@key_time, line)
     @key_time = time
   }
 
   while not line.is_finished() {
-    key = read_known_name(edit line, :key, @keys, advice: " above this line")
+    key = read_name(edit line, :key)
+    if not @keys.has(key) {
+      // Its declaration may just be further down, among the same settings.
+      fail line.mistake("unknown key '{key}' (declare it with 'keys' above this line)")
+    }
+
     if @own_key_times.has(key) { fail line.mistake("the time of '{key}' is already set") }
     @own_key_times[key] = time
   }
 }
 
 // Adds the names on the rest of the line, which has to have at least one.
-fn declare(edit line: Line, kind: Declared, edit names: Set<Text>) {
+fn declare(edit line: Line, kind: NameKind, edit names: Set<Text>) {
   loop {
     name = read_name(edit line, kind)
-    if not names.add(name) { fail line.mistake("'{name}' is already a {kind.name}") }
+    if not names.add(name) { fail line.mistake("'{name}' is already a {kind.noun}") }
     if line.is_finished() { return }
   }
 }
@@ -237,28 +254,22 @@ fn read_macro_line(edit line: Line, edit draft: Draft, known_keys: Set<Key>) {
   }
 }
 
-// Reads one or more different names that are joined by "+".
-fn read_combination(edit line: Line, kind: Declared, known: Set<Text>) -> List<Text> {
+// Reads one or more different, known names that are joined by "+".
+fn read_combination(edit line: Line, kind: NameKind, known: Set<Text>) -> List<Text> {
   var names = Set<Text>()
   loop {
-    name = read_known_name(edit line, kind, known)
+    name = read_name(edit line, kind)
+    if not known.has(name) {
+      fail line.mistake("unknown {kind.noun} '{name}' (declare it with '{kind.declared_with}')")
+    }
+
     if not names.add(name) { fail line.mistake("'{name}' is named twice") }
     if not line.accept("+") { return names.into_list() }
   }
 }
 
-// `advice` adds to what a mistake says about declaring the name.
-fn read_known_name(edit line: Line, kind: Declared, known: Set<Text>, advice: Str = "") -> Text {
-  name = read_name(edit line, kind)
-  if not known.has(name) {
-    fail line.mistake("unknown {kind.name} '{name}' (declare it with '{kind.name}s'{advice})")
-  }
-
-  name
-}
-
-fn read_name(edit line: Line, kind: Declared) -> Text {
-  name = line.name("a {kind.name}")
+fn read_name(edit line: Line, kind: NameKind) -> Text {
+  name = line.name("a {kind.noun}")
   if kind is :key and reserved_words.has(name) {
     fail line.mistake("'{name}' is reserved, and can't be a key")
   }
