@@ -48,11 +48,13 @@ pub fn run(profile: Profile, recording: Recording) -> Replay {
     }
   }
 
-  // The game sees each key go down and up by turns, and time never runs backward.
+  // The game sees each key go down and up by turns. This follows from the claim above, but stays
+  // because it's the harm to the game, and would still be claimed if `mirrors` had a slip.
   claim every key: Key {
     every count in 0..=result.entries.size { 0 <= seen_down(result.entries[..count], key) <= 1 }
   }
 
+  // Time never runs backward.
   claim every i in 1..result.entries.size {
     result.entries[i - 1].step.at <= result.entries[i].step.at
   }
@@ -140,7 +142,6 @@ fn play(take planned: Timeline, key_times: KeyTimes) -> Replay {
     }
   }
 
-  claim every key: Key { mirrors(result.entries, old planned.steps, key) }
   claim every key: Key {
     result.keys_down.has(key) == (seen_down(result.entries, key) == 1)
   }
