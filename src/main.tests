@@ -167,34 +167,60 @@ test "a reader that goes away ends the tool with 141" with scenarios {
 
 // ## The examples in README.md
 
-const example_profile: [u8] = embed "../examples/handheld.profile"
-const example_presses: [u8] = embed "../examples/fight.presses"
-const example_output: [u8] = embed "../examples/fight.out"
+const readme: [u8] = embed "../README.md"
 
-test "the example in README.md" with scenarios {
-  scenarios.run(main, autostart: false, files: [("profile", example_profile)], () => {
-    expect run_command("profile", input: example_presses)
-      == CommandResult { stdout: example_output.utf8_lossy() }
+const first_profile: [u8] = embed "../examples/first.profile"
+const first_presses: [u8] = embed "../examples/first.presses"
+
+const first_files: [(Str, [u8])] = [
+  ("examples/first.profile", first_profile),
+  ("examples/first.presses", first_presses),
+]
+
+test "the first example in README.md shows both files, and runs as shown" with scenarios {
+  for (_, text) in first_files { expect readme.contains(concat(["```\n", text, "```"])) }
+  scenarios.run(main, autostart: false, files: first_files, () => {
+    arguments = "examples/first.profile examples/first.presses"
+    ran = run_command(arguments)
+    expect ran.exit_code == 0 and readme.contains("$ out/layers {arguments}\n{ran.stdout}```")
   })
 }
 
-const example_taps: [u8] = embed "../examples/taps.presses"
-const readme: [u8] = embed "../README.md"
+test "the example of --all in README.md" with scenarios {
+  scenarios.run(main, autostart: false, files: first_files, () => {
+    arguments = "--all examples/first.profile"
+    ran = run_command(arguments, input: "0 down l\n300 up l\n")
+    expect ran.exit_code == 0 and readme.contains("| out/layers {arguments}\n{ran.stdout}```")
+  })
+}
+
+const handheld_profile: [u8] = embed "../examples/handheld.profile"
+const fight_presses: [u8] = embed "../examples/fight.presses"
+const fight_output: [u8] = embed "../examples/fight.out"
+
+test "examples/fight.out is what its presses print" with scenarios {
+  scenarios.run(main, autostart: false, files: [("profile", handheld_profile)], () => {
+    expect run_command("profile", input: fight_presses)
+      == CommandResult { stdout: fight_output.utf8_lossy() }
+  })
+}
+
+const taps_presses: [u8] = embed "../examples/taps.presses"
 
 test "the examples of polling in README.md" with scenarios {
   (setting, exit_code) = each(("", 4), ("key-time 17\n", 0))
-  profile = concat([setting, example_profile])
+  profile = concat([setting, handheld_profile])
   scenarios.run(main, autostart: false, files: [("profile", profile[..])], () => {
-    ran = run_command("--poll 17 profile", input: example_taps)
+    ran = run_command("--poll 17 profile", input: taps_presses)
     expect ran.exit_code == exit_code
     expect readme.contains("examples/taps.presses\n{ran.stdout}```")
   })
 }
 
-const example_burst: [u8] = embed "../examples/burst.profile"
+const burst_profile: [u8] = embed "../examples/burst.profile"
 
 test "the example of 'while held' in README.md" with scenarios {
-  scenarios.run(main, autostart: false, files: [("profile", example_burst)], () => {
+  scenarios.run(main, autostart: false, files: [("profile", burst_profile)], () => {
     ran = run_command("--all profile", input: "0 down x\n110 up x\n")
     expect ran.exit_code == 0 and readme.contains("examples/burst.profile\n{ran.stdout}```")
   })
