@@ -18,7 +18,7 @@ These are the rules that neither SPEC.md nor README.md gives.
 **Time and the buffer**
 - A time limit is exclusive: a release exactly at the hold time is a hold, and a press exactly at the chord time is too late.
 - A hold time of 0 is accepted, and makes every press of that binding a hold.
-- Within one millisecond, running macros go first, oldest first, and then inputs in the order that rule 5 gives them.
+- Within one millisecond, running macros go first, oldest first, and then inputs in the order of their lines, but for a tap's release.
 - Buffered inputs don't keep their spacing, but all take effect as soon as they can. So a plain press that's over before it leaves the buffer, or before its wait for a chord ends, lasts 0 ms, unless its release has to wait behind another undecided press. And two presses can start a macro twice in one millisecond. Those runs share their keys, so the game gets one stroke, whatever the key time.
 - Time goes on after the last input, so undecided presses are settled, macros finish and events that were held back are sent. Buttons and keys that are still down are listed, and aren't an error.
 
